@@ -1,0 +1,65 @@
+"""Krippendorff's alpha, in exact fractions. This answers the port in alpha.stet.
+
+Alpha is 1 - observed / expected. Both add up the distances between pairs of labels: the observed
+disagreement within each unit, and the expected one among all labels, as if they were shuffled.
+"""
+
+from collections import Counter
+from fractions import Fraction
+from itertools import combinations
+
+from stet import Measure, Ratio
+
+
+class Nominal:
+    """Any two different labels are equally far apart."""
+
+    def __init__(self, counts):
+        self.counts = counts
+
+    def distance(self, a, b):
+        return 1
+
+    def total_distance(self):
+        return (self.counts.total() ** 2 - sum(count**2 for count in self.counts.values())) // 2
+
+
+# Each is made from a count of every label. `distance` is between two different labels, and
+# `total_distance` adds that up over all pairs of the labels that were counted.
+METRICS = {Measure.nominal: Nominal}
+
+
+class Question:
+    """One question's units. Each is kept as a sorted tuple, so that equal ones are worked out once."""
+
+    def __init__(self, measure, units):
+        self.units = [tuple(sorted(map(tuple, unit))) for unit in units]
+        self.patterns = Counter(self.units)
+        counts = Counter(label for unit in self.units for label in unit)
+        self.metric = METRICS[measure](counts)
+        self.expected = Fraction(self.metric.total_distance(), counts.total() - 1) if counts else 0
+
+    def observed_in(self, unit):
+        total = sum(weight * self.metric.distance(a, b) for a, b, weight in differing_pairs(unit))
+        return Fraction(total)
+
+
+def differing_pairs(unit):
+    """Yields each pair of different labels in a unit, with its weight.
+
+    The weights make every label count once, however many others it's compared with.
+    """
+    for (a, a_count), (b, b_count) in combinations(Counter(unit).items(), 2):
+        yield a, b, Fraction(a_count * b_count, len(unit) - 1)
+
+
+def to_ratio(fraction):
+    return Ratio(fraction.numerator, fraction.denominator)
+
+
+def score(measure, units):
+    question = Question(measure, units)
+    if question.expected == 0:
+        return None
+    observed = sum(count * question.observed_in(unit) for unit, count in question.patterns.items())
+    return to_ratio(1 - observed / question.expected)

@@ -1,0 +1,22 @@
+// Krippendorff's alpha, in exact fractions. alpha.py answers the port.
+//
+// Python is told nothing about analysts, and these types have no way to hold a blank.
+import ./ratio { Ratio }
+
+// A category's position in its question's list.
+pub type Category = Size
+
+// The categories that one analyst gave one submission, in ascending order and without repeats.
+pub type Label = List<Category> where it.size > 0
+
+// The labels that one submission was given. It takes two to agree or disagree.
+pub type Unit = List<Label> where it.size >= 2
+
+// How far apart two labels are.
+pub type Measure =
+  | nominal  // They're the same or they aren't.
+
+pub port Alpha {
+  // Returns none if no two labels differ, since chance would then agree every time too.
+  score(measure: Measure, units: [Unit]) readonly -> Ratio?
+}

@@ -1,0 +1,28 @@
+// These tests call the real Python. The published examples are from Krippendorff's "Computing
+// Krippendorff's Alpha-Reliability" (2011).
+
+// Each word is a unit, and each digit in it is one analyst's label.
+fn units_of(words: Str) -> List<Unit> {
+  words.words().map(word => word.bytes.map(digit => {
+    label: Label = [Int(digit - '0')]
+    label
+  }))
+}
+
+// Four analysts, with gaps. The paper's twelfth unit has one label, so it isn't here.
+const published = "111 2232 3333 3333 2222 1234 4444 1121 2222 555 11"
+
+test "the published nominal scores: 0.095, 0.692 and 0.743" {
+  expect Alpha.score(:nominal, units_of("01 11 01 00 00 01 00 00 10 00")) == Ratio(2, 21)
+  expect Alpha.score(:nominal, units_of("12 11 22 22 42 33 33 33 55 44 44 14")) == Ratio(155, 224)
+  expect Alpha.score(:nominal, units_of(published)) == Ratio(113, 152)
+}
+
+test "full agreement is 1, and disagreeing every time is below 0" {
+  expect Alpha.score(:nominal, units_of("11 22")) == Ratio(1, 1)
+  expect Alpha.score(:nominal, units_of("12 21")) == Ratio(-1, 2)
+}
+
+test "there's no score unless two labels differ" {
+  expect Alpha.score(each(Measure.all), units_of(each("", "11", "222 22"))) == none
+}
