@@ -24,9 +24,55 @@ class Nominal:
         return (self.counts.total() ** 2 - sum(count**2 for count in self.counts.values())) // 2
 
 
+class Ordinal:
+    """Labels are as far apart as the square of the gap between their average ranks."""
+
+    def __init__(self, counts):
+        self.counts = counts
+        self.ranks = {}
+        below = 0
+        for label in sorted(counts):
+            self.ranks[label] = below + Fraction(counts[label], 2)
+            below += counts[label]
+
+    def distance(self, a, b):
+        return (self.ranks[a] - self.ranks[b]) ** 2
+
+    def total_distance(self):
+        return sum_over_pairs(self.counts, self.distance)
+
+
+class Masi:
+    """Labels are sets, and are closer the more they overlap."""
+
+    def __init__(self, counts):
+        self.counts = counts
+
+    def distance(self, a, b):
+        return masi_distance(len(a), len(b), len(set(a) & set(b)))
+
+    def total_distance(self):
+        return sum_over_pairs(self.counts, self.distance)
+
+
+def masi_distance(a_size, b_size, shared):
+    jaccard = Fraction(shared, a_size + b_size - shared)
+    if shared == a_size == b_size:
+        monotonicity = 1
+    elif shared == min(a_size, b_size):
+        monotonicity = Fraction(2, 3)
+    else:
+        monotonicity = Fraction(1, 3)
+    return 1 - jaccard * monotonicity
+
+
+def sum_over_pairs(counts, distance):
+    return sum(counts[a] * counts[b] * distance(a, b) for a, b in combinations(counts, 2))
+
+
 # Each is made from a count of every label. `distance` is between two different labels, and
 # `total_distance` adds that up over all pairs of the labels that were counted.
-METRICS = {Measure.nominal: Nominal}
+METRICS = {Measure.nominal: Nominal, Measure.ordinal: Ordinal, Measure.masi: Masi}
 
 
 class Question:
@@ -40,8 +86,7 @@ class Question:
         self.expected = Fraction(self.metric.total_distance(), counts.total() - 1) if counts else 0
 
     def observed_in(self, unit):
-        total = sum(weight * self.metric.distance(a, b) for a, b, weight in differing_pairs(unit))
-        return Fraction(total)
+        return sum(weight * self.metric.distance(a, b) for a, b, weight in differing_pairs(unit))
 
 
 def differing_pairs(unit):

@@ -15,6 +15,8 @@ pub type Unit = List<Label> where it.size >= 2
 // How far apart two labels are.
 pub type Measure =
   | nominal  // They're the same or they aren't.
+  | ordinal  // Krippendorff's: the square of the number of labels that rank between them.
+  | masi     // Passonneau's, for sets: partial credit for an overlap, and more for a subset.
 
 pub port Alpha {
   // Returns none if no two labels differ, since chance would then agree every time too.

@@ -1,5 +1,6 @@
 // These tests call the real Python. The published examples are from Krippendorff's "Computing
 // Krippendorff's Alpha-Reliability" (2011).
+import ./model
 
 // Each word is a unit, and each digit in it is one analyst's label.
 fn units_of(words: Str) -> List<Unit> {
@@ -25,4 +26,30 @@ test "full agreement is 1, and disagreeing every time is below 0" {
 
 test "there's no score unless two labels differ" {
   expect Alpha.score(each(Measure.all), units_of(each("", "11", "222 22"))) == none
+}
+
+test "the published ordinal score: 0.815" {
+  expect Alpha.score(:ordinal, units_of(published))?.rounded_down() == 0.815
+}
+
+test "on a scale, a near miss costs less than a far one" {
+  expect Alpha.score(:ordinal, units_of("11 22 33 12"))?.rounded_down() == 0.79
+  expect Alpha.score(:ordinal, units_of("11 22 33 13"))?.rounded_down() == 0.416
+  expect Alpha.score(:nominal, units_of("11 22 33 12"))
+    == Alpha.score(:nominal, units_of("11 22 33 13"))
+}
+
+// Worked by hand. {1} is 2/3 from {1, 2}, which is 8/9 from {2, 3}, which is 1 from {1}. So the
+// observed disagreement is 2/3, and the expected one is (2/3 + 2 * 8/9 + 2 * 1) / 3 = 40/27.
+test "overlapping sets get partial credit" {
+  expect Alpha.score(:masi, [[[1], [1, 2]], [[2, 3], [2, 3]]]) == Ratio(11, 20)
+}
+
+test "one category each is scored the same as a set or not" {
+  expect Alpha.score(:masi, units_of(published)) == Ratio(113, 152)
+}
+
+test "scores match the definition" (measure: Measure, drawn: model.Units) {
+  units = model.units(measure, drawn)
+  expect Alpha.score(measure, units) == model.alpha(measure, units)?.ratio()
 }

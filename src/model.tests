@@ -1,0 +1,77 @@
+// Alpha from its textbook definition, a pair of labels at a time. It shares no code with alpha.py.
+import ./alpha { Label, Measure, Unit }
+import ./ratio { Ratio }
+
+// A fraction in its lowest terms, which is small enough for an Int.
+pub data Exact { top: Int, bottom: Int }
+
+pub fn Exact.new(top: Int, bottom: Int) -> Exact {
+  common = top.gcd(bottom)
+  Exact { top: top / common, bottom: bottom / common }
+}
+
+pub fn Exact.plus(self, other: Exact) -> Exact {
+  Exact(@top * other.bottom + other.top * @bottom, @bottom * other.bottom)
+}
+
+pub fn Exact.minus(self, other: Exact) -> Exact { @plus(Exact(-other.top, other.bottom)) }
+pub fn Exact.over(self, other: Exact) -> Exact { Exact(@top * other.bottom, @bottom * other.top) }
+pub fn Exact.ratio(self) -> Ratio { Ratio(@top, @bottom) }
+
+// Generated labels use four categories, so that they often coincide.
+pub type Pick = Int where 0 <= it <= 3
+pub data Picks { first: Pick, others: List<Pick> } where others.size <= 3
+pub type Readers = List<Picks> where 2 <= it.size <= 4
+pub type Units = List<Readers> where it.size <= 10
+
+pub fn label(measure: Measure, picks: Picks) -> Label {
+  if measure != :masi { return [picks.first] }
+  categories: List<Size> = [0, 1, 2, 3]
+  categories.filter(category => category == picks.first or picks.others.any(x => x == category))
+}
+
+pub fn units(measure: Measure, drawn: Units) -> List<Unit> {
+  drawn.map(readers => readers.map(picks => label(measure, picks)))
+}
+
+pub fn distance(measure: Measure, all: [Label], a: Label, b: Label) -> Exact {
+  if a == b { return Exact(0, 1) }
+  match measure {
+    :nominal => Exact(1, 1)
+    :ordinal => {
+      between = all.count(x => min(a[0], b[0]) <= x[0] <= max(a[0], b[0]))
+      ends = all.count(x => x == a or x == b)
+      Exact((2 * between - ends).pow(2), 4)
+    }
+    :masi => {
+      both = a.count(x => b.has(x))
+      either = a.size + b.count(x => not a.has(x))
+      thirds = if a.all(x => b.has(x)) or b.all(x => a.has(x)) { 2 } else { 1 }
+      Exact(1, 1).minus(Exact(both * thirds, either * 3))
+    }
+  }
+}
+
+pub fn all_labels(units: [Unit]) -> List<Label> {
+  var all = List<Label>()
+  for unit in units { all.extend(unit) }
+  all
+}
+
+// The distance from each label to each of the others, on average, added up over the labels.
+pub fn disagreement(measure: Measure, all: [Label], among: [Label]) -> Exact {
+  var total = Exact(0, 1)
+  for a in among {
+    for b in among { total = total.plus(distance(measure, all, a, b)) }
+  }
+
+  total.over(Exact(among.size - 1, 1))
+}
+
+pub fn alpha(measure: Measure, units: [Unit]) -> Exact? {
+  all = all_labels(units)
+  if all.all(x => x == all[0]) { return none }
+  var observed = Exact(0, 1)
+  for unit in units { observed = observed.plus(disagreement(measure, all, unit)) }
+  Exact(1, 1).minus(observed.over(disagreement(measure, all, all)))
+}
