@@ -1,0 +1,69 @@
+// The questions that analysts answer about each submission, and the categories they choose from.
+import unicode
+import ./alpha { Category, Measure }
+import ./sheet { Row, Sheet }
+
+pub table Kind | measure: Measure | measure_name: Str {
+  unordered    | :nominal         | "nominal"
+  ordered      | :ordinal         | "ordinal"
+  multiple     | :masi            | "MASI"
+}
+
+pub type Question {
+  pub readonly name: Text,
+  pub readonly kind: Kind,
+  pub readonly categories: List<Text>,
+  by_key: Map<Text, Category>,
+}
+
+pub fn Question.category(self, name: Str) -> Category? { @by_key.get(unicode.name_key(name)) }
+
+// The labels file has these two columns beside the questions' own.
+pub const submission_column = "submission"
+pub const analyst_column = "analyst"
+
+pub fn read(text: Str) -> List<Question> {
+  book = Sheet.read(text)
+  name_at = book.column("question")
+  kind_at = book.column("kind")
+  categories_at = book.column("categories")
+  if book.rows.is_empty() { fail book.header.problem("there are no questions") }
+
+  var questions = List<Question>(), keys = Set<Text>()
+  for row in book.rows {
+    name = row.cells[name_at]
+    key = unicode.name_key(name)
+    if name.is_empty() { fail row.problem("the question has no name") }
+    if key == submission_column or key == analyst_column {
+      fail row.problem("a question can't be named \"{name}\"")
+    }
+
+    if not keys.add(key) { fail row.problem("the question \"{name}\" is listed twice") }
+    questions.push(read_question(row, name, row.cells[kind_at], row.cells[categories_at]))
+  }
+
+  questions
+}
+
+fn read_question(row: Row, name: Str, kind_cell: Str, categories_cell: Str) -> Question {
+  kind = Kind.from_name(kind_cell.lower_ascii()) else fail row.problem(
+    "the kind is \"{kind_cell}\", and has to be unordered, ordered or multiple"
+  )
+
+  var categories = List<Text>(), by_key = Map<Text, Category>()
+  for category in sheet.items(categories_cell) {
+    key = unicode.name_key(category)
+    if by_key.has(key) {
+      fail row.problem("the category \"{category}\" is listed twice")
+    }
+
+    by_key[key] = categories.size
+    categories.push(category)
+  }
+
+  if categories.is_empty() {
+    fail row.problem("the question \"{name}\" has no categories")
+  }
+
+  Question { name, kind, categories, by_key }
+}
