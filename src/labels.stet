@@ -1,0 +1,66 @@
+// The analysts' labels: a row for each time that someone read a submission, and a column for each
+// question.
+import unicode
+import ./alpha { Category, Label }
+import ./codebook { Question }
+import ./sheet { Row, Sheet }
+
+// One analyst's answers, in the codebook's order. A blank is none.
+pub data Reading { analyst: Text, answers: List<Label?> }
+pub data Submission { id: Text, readings: List<Reading> }
+pub data Labels { submissions: List<Submission>, ignored_columns: List<Text> }
+
+pub fn read(text: Str, questions: [Question]) -> Labels {
+  file = Sheet.read(text)
+  id_at = file.column(codebook.submission_column)
+  analyst_at = file.column(codebook.analyst_column)
+  answers_at = questions.map(question => file.column(question.name))
+
+  var submissions = Map<Text, Submission>(), lines = Map<(Text, Text), Int>()
+  for row in file.rows {
+    id = row.cells[id_at]
+    analyst = row.cells[analyst_at]
+    if id.is_empty() { fail row.problem("the submission is blank") }
+    if analyst.is_empty() { fail row.problem("the analyst is blank") }
+
+    // A second row would have the analyst agreeing with themselves.
+    key = (unicode.name_key(id), unicode.name_key(analyst))
+    if lines.get(key) is some(line) {
+      fail row.problem("{analyst} already labelled {id}, on line {line}")
+    }
+
+    lines[key] = row.line
+    answers = List.filled_by(questions.size, i => read_answer(row, answers_at[i], questions[i]))
+    edit submission = submissions.get_or_insert(key.0, Submission { id, readings: [] })
+    submission.readings.push(Reading { analyst, answers })
+  }
+
+  var ignored_columns = List<Text>()
+  for at, name in file.header.cells {
+    if at == id_at or at == analyst_at or answers_at.has(at) { continue }
+    if not name.is_empty() {
+      ignored_columns.push(name)
+    } else if file.rows.any(row => not row.cells[at].is_empty()) {
+      ignored_columns.push("column {at + 1}")
+    }
+  }
+
+  Labels { submissions: submissions.values(), ignored_columns }
+}
+
+fn read_answer(row: Row, column: Size, question: Question) -> Label? {
+  var categories = List<Category>()
+  for name in sheet.items(row.cells[column]) {
+    category = question.category(name)
+      else fail row.problem("\"{name}\" isn't one of the codebook's categories for {question.name}")
+    categories.push_unique(category)
+  }
+
+  if categories.is_empty() { return none }
+  if categories.size > 1 and question.kind != :multiple {
+    fail row.problem("{question.name} takes one category, and this row has {categories.size}")
+  }
+
+  categories.sort()
+  categories
+}

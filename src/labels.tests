@@ -1,0 +1,57 @@
+import ./sheet { Problem }
+
+fn read_file(text: Str) -> Labels {
+  read(
+    text,
+    codebook.read("question,kind,categories\nsupport,ordered,no;yes\ntopics,multiple,a;b;c"),
+  )
+}
+
+fn read_rows(rows: Str) -> Labels { read_file("submission,analyst,support,topics\n{rows}") }
+
+test "rows are gathered by submission, wherever they are in the file" {
+  expect read_rows("S1,Ann,yes,a\nS2,Ann,no,\ns1,Bo,,b\n").submissions == [
+    Submission {
+      id: "S1",
+      readings: [
+        Reading { analyst: "Ann", answers: [[1], [0]] },
+        Reading { analyst: "Bo", answers: [none, [1]] },
+      ],
+    },
+    Submission { id: "S2", readings: [Reading { analyst: "Ann", answers: [[0], none] }] },
+  ]
+}
+
+test "a cell of spaces or separators is blank" {
+  blank = each("", "  ", "\t", "\u{a0}", "\"\"", ";", " ; ;")
+  expect read_rows("S1,Ann,{blank},{blank}").submissions[0].readings[0].answers == [none, none]
+}
+
+test "order, case and repeats don't matter in a set" {
+  cell = each("a;c", "C; A", "c;a;c;")
+  expect read_rows("S1,Ann,,{cell}").submissions[0].readings[0].answers[1] == [0, 2]
+}
+
+test "columns come in any order, and the unused ones that matter are named" {
+  found = read_file("Topics,Notes,Analyst,,Support,Submission,\nb,late,Ann,x,no,S1,\n")
+  expect found.submissions[0].readings[0].answers == [[0], [1]]
+  expect found.ignored_columns == ["Notes", "column 4"]
+}
+
+expect read_file("submission,analyst,support\n") fails Problem {
+  line: 1,
+  message: "there's no column named \"topics\"",
+}
+
+table Mistake | rows: Str                  | line: Int | message: Str {
+  no_id       | ",Ann,no,a"                | 2         | "the submission is blank"
+  no_analyst  | "S1, ,no,a"                | 2         | "the analyst is blank"
+  read_again  | "S1,Ann,no,a\ns1,ANN,no,a" | 3         | "ANN already labelled s1, on line 2"
+  two_answers | "S1,Ann,no;yes,a"          | 2         | "support takes one category, and this row has 2"
+  unknown     | "S1,Ann,no,a;N/A"          | 2         | "\"N/A\" isn't one of the codebook's categories for topics"
+}
+
+test "a mistake in the labels is refused, with its line" {
+  mistake = each(Mistake.all)
+  expect read_rows(mistake.rows) fails Problem { line: mistake.line, message: mistake.message }
+}
