@@ -1,0 +1,73 @@
+// Puts an analysis into words.
+import printf
+import unicode
+import ./analysis { Analysis, Finding }
+import ./labels { Labels }
+import ./scoring { Score, Threshold }
+
+pub fn text(read: Labels, found: Analysis) -> Text {
+  findings = found.findings.sorted_by(finding => weakness_order(finding.score))
+  var sections: List<Text> = [overview(read), summary(findings, found.threshold)]
+  sections.append(findings.map(finding => details(finding)))
+  sections.join("\n")
+}
+
+// Undefined scores come first, and then the lowest.
+fn weakness_order(score: Score) -> (Bool, Int) {
+  if score is :alpha(ratio) { (true, ratio.rounded_down().units) } else { (false, 0) }
+}
+
+// Names come from the files, so they could hold a line break or a terminal's escape codes.
+fn line(words: Str) -> Text { "{printf.replace_control_chars(words)}\n" }
+
+fn overview(read: Labels) -> Text {
+  total = read.submissions.size.with_noun("submission", "submissions")
+  reread = read.submissions.count(submission => submission.readings.size > 1)
+  var section = line("{total}, with {reread} read more than once.")
+  if not read.ignored_columns.is_empty() {
+    section += line("Not in the codebook, so not scored: {read.ignored_columns.join(", ")}.")
+  }
+
+  section
+}
+
+fn summary(findings: [Finding], threshold: Threshold) -> Text {
+  var rows: List<List<Text>> = [["Question", "Measure", "Compared", "Alpha", "Result"]]
+  for finding in findings {
+    rows.push([
+      finding.question.name,
+      finding.question.kind.measure_name,
+      "{finding.compared}",
+      score_text(finding.score),
+      verdict(finding.score, threshold),
+    ])
+  }
+
+  passed = findings.count(finding => finding.score.passes(threshold))
+  total = findings.size.with_noun("question", "questions")
+  unicode.format_table(rows, [:left, :left, :right, :right])
+    + line("{passed} of {total} passed, with an alpha of at least {threshold}.")
+}
+
+fn score_text(score: Score) -> Text {
+  if score is :alpha(ratio) { "{ratio.rounded_down()}" } else { "undefined" }
+}
+
+fn verdict(score: Score, threshold: Threshold) -> Str {
+  if score.passes(threshold) {
+    "passed"
+  } else if score is :alpha(_) {
+    "weak"
+  } else {
+    "not passed"
+  }
+}
+
+fn details(finding: Finding) -> Text {
+  name = finding.question.name
+  line(match finding.score {
+    :alpha(ratio) => "{name}: alpha is exactly {ratio.exact_text()}."
+    :no_pairs => "{name}: alpha is undefined, as no submission has labels from two analysts."
+    :no_variation => "{name}: alpha is undefined, as all of the labels compared are the same."
+  })
+}
