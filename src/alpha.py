@@ -4,11 +4,11 @@ Alpha is 1 - observed / expected. Both add up the distances between pairs of lab
 disagreement within each unit, and the expected one among all labels, as if they were shuffled.
 """
 
-from collections import Counter
+from collections import Counter, defaultdict
 from fractions import Fraction
 from itertools import combinations
 
-from stet import Measure, Ratio
+from stet import Confusion, Measure, Ratio
 
 
 class Nominal:
@@ -79,14 +79,26 @@ class Question:
     """One question's units. Each is kept as a sorted tuple, so that equal ones are worked out once."""
 
     def __init__(self, measure, units):
-        self.units = [tuple(sorted(map(tuple, unit))) for unit in units]
-        self.patterns = Counter(self.units)
-        counts = Counter(label for unit in self.units for label in unit)
+        self.positions = defaultdict(list)
+        for position, unit in enumerate(units):
+            self.positions[tuple(sorted(map(tuple, unit)))].append(position)
+        counts = Counter(tuple(label) for unit in units for label in unit)
         self.metric = METRICS[measure](counts)
         self.expected = Fraction(self.metric.total_distance(), counts.total() - 1) if counts else 0
 
     def observed_in(self, unit):
         return sum(weight * self.metric.distance(a, b) for a, b, weight in differing_pairs(unit))
+
+    def observed_by_pair(self, unit):
+        """Returns how much of a unit's disagreement would go if each confused pair were one category."""
+        amounts = Counter()
+        for a, b, weight in differing_pairs(unit):
+            distance = self.metric.distance(a, b)
+            for pair in confused_pairs(a, b):
+                a_merged, b_merged = merged(a, *pair), merged(b, *pair)
+                left = 0 if a_merged == b_merged else self.metric.distance(a_merged, b_merged)
+                amounts[pair] += weight * (distance - left)
+        return amounts
 
 
 def differing_pairs(unit):
@@ -98,6 +110,16 @@ def differing_pairs(unit):
         yield a, b, Fraction(a_count * b_count, len(unit) - 1)
 
 
+def confused_pairs(a, b):
+    """Pairs what only one label has with what only the other has, or else with what they share."""
+    a, b = set(a), set(b)
+    return [(min(x, y), max(x, y)) for x in a - b or a for y in b - a or b]
+
+
+def merged(label, first, second):
+    return tuple(sorted({first if category == second else category for category in label}))
+
+
 def to_ratio(fraction):
     return Ratio(fraction.numerator, fraction.denominator)
 
@@ -106,5 +128,18 @@ def score(measure, units):
     question = Question(measure, units)
     if question.expected == 0:
         return None
-    observed = sum(count * question.observed_in(unit) for unit, count in question.patterns.items())
+    observed = sum(len(at) * question.observed_in(unit) for unit, at in question.positions.items())
     return to_ratio(1 - observed / question.expected)
+
+
+def confusions(measure, units):
+    question = Question(measure, units)
+    amounts, positions = Counter(), defaultdict(list)
+    for unit, unit_positions in question.positions.items():
+        for pair, amount in question.observed_by_pair(unit).items():
+            amounts[pair] += len(unit_positions) * amount
+            positions[pair] += unit_positions
+    return [
+        Confusion(*pair, to_ratio(amounts[pair] / question.expected), sorted(positions[pair]))
+        for pair in sorted(amounts, key=lambda pair: (-amounts[pair], pair))
+    ]

@@ -18,7 +18,19 @@ pub type Measure =
   | ordinal  // Krippendorff's: the square of the number of labels that rank between them.
   | masi     // Passonneau's, for sets: partial credit for an overlap, and more for a subset.
 
+// Two categories that analysts mixed up: one gave the first where another gave the second. If one
+// analyst's set only adds to another's, each added category is paired with each shared one.
+pub data Confusion {
+  first: Category,
+  second: Category,
+  cost: Ratio,        // What alpha would gain without these mix-ups, if chance stayed as it is.
+  units: List<Size>,  // The positions of the units where it happened, in order.
+} where first < second
+
 pub port Alpha {
   // Returns none if no two labels differ, since chance would then agree every time too.
   score(measure: Measure, units: [Unit]) readonly -> Ratio?
+
+  // Every pair that was mixed up, costliest first. Ties are in the order of the categories.
+  confusions(measure: Measure, units: [Unit]) readonly -> List<Confusion>
 }

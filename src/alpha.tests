@@ -53,3 +53,35 @@ test "scores match the definition" (measure: Measure, drawn: model.Units) {
   units = model.units(measure, drawn)
   expect Alpha.score(measure, units) == model.alpha(measure, units)?.ratio()
 }
+
+test "on a scale, one far miss can do more damage than two near ones" {
+  units = units_of("11 22 33 44 12 21 14")
+  expect Alpha.confusions(:nominal, units).map(pair => (pair.first, pair.second))
+    == [(1, 2), (1, 4)]
+  expect Alpha.confusions(:ordinal, units).map(pair => (pair.first, pair.second))
+    == [(1, 4), (1, 2)]
+}
+
+test "with one category each, the pairs' costs add up to what alpha lost" {
+  // 1 - 155/224 is 69/224.
+  expect Alpha.confusions(:nominal, units_of("12 11 22 22 42 33 33 33 55 44 44 14")) == [
+    Confusion { first: 1, second: 2, cost: Ratio(23, 224), units: [0] },
+    Confusion { first: 1, second: 4, cost: Ratio(23, 224), units: [11] },
+    Confusion { first: 2, second: 4, cost: Ratio(23, 224), units: [4] },
+  ]
+}
+
+test "two categories that both analysts gave aren't confused with each other" {
+  pairs = Alpha.confusions(:masi, [[[1, 2], [1, 2, 3]]])
+  expect pairs.map(pair => (pair.first, pair.second)) == [(1, 3), (2, 3)]
+}
+
+test "where one category is swapped for another, those that were agreed on aren't blamed" {
+  pairs = Alpha.confusions(:masi, [[[1, 2], [1, 3]]])
+  expect pairs.map(pair => (pair.first, pair.second)) == [(2, 3)]
+}
+
+test "confusions match the definition" (measure: Measure, drawn: model.Units) {
+  units = model.units(measure, drawn)
+  expect Alpha.confusions(measure, units) == model.confusions(measure, units)
+}

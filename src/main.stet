@@ -4,7 +4,7 @@
 import cli
 import io
 import system
-import ./analysis { Analysis }
+import ./analysis { Analysis, Top }
 import ./codebook
 import ./labels
 import ./report
@@ -17,10 +17,11 @@ data Options {
   codebook: cli.File,  // a CSV file with the columns question, kind and categories
   labels: cli.File,  // a CSV file with the columns submission, analyst, and one for each question
   threshold: Threshold = 0.8,  // the lowest alpha that passes
+  top: Top = 5,  // how many entries each ranked list shows
 }
 
 Options is cli.Cli {
-  codebook as "CODEBOOK", labels as "LABELS", threshold as "--threshold ALPHA"
+  codebook as "CODEBOOK", labels as "LABELS", threshold as "--threshold ALPHA", top as "--top N"
 }
 
 type Failure = bad_input(Text) | output_lost(Text)
@@ -36,7 +37,7 @@ fn load<T: Owned>(file: cli.File, parse: fn(Str) -> T fails sheet.Problem) -> T 
 fn run(options: Options) -> Bool {
   questions = load(options.codebook, text => codebook.read(text))
   read = load(options.labels, text => labels.read(text, questions))
-  found = Analysis(questions, read.submissions, options.threshold)
+  found = Analysis(questions, read.submissions, options.threshold, options.top)
   io.with_stdout(print => print(report.text(read, found))) catch e {
     fail Failure.output_lost("the report is incomplete: {e.text()}")
   }

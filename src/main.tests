@@ -63,6 +63,17 @@ test "one category, or no labels at all, is undefined and isn't passed" with sce
   })
 }
 
+test "long lists are cut short, and say so" with scenarios {
+  with_tool(() => {
+    var rows = "lone,Ann,a 0,Ann,a 0,Bo,b"
+    for id in 1..=6 { rows += " {id},Ann,b {id},Bo,c" }
+    report = run_rows(rows, "--top 1").stdout
+    expect report.contains("b / c") and not report.contains("a / b")
+    expect report.contains("1, 2, 3, 4 and 2 more\n  ... and 1 more, which a higher --top shows.\n")
+    expect run_rows(rows, "--top 0").exit_code == 2
+  })
+}
+
 test "a file that can't be used is named, and nothing is scored" with scenarios {
   with_tool(() => {
     expect run_command("one.csv x") == refusal("x: no such file or folder")

@@ -1,5 +1,5 @@
 // Alpha from its textbook definition, a pair of labels at a time. It shares no code with alpha.py.
-import ./alpha { Label, Measure, Unit }
+import ./alpha { Category, Confusion, Label, Measure, Unit }
 import ./ratio { Ratio }
 
 // A fraction in its lowest terms, which is small enough for an Int.
@@ -74,4 +74,55 @@ pub fn alpha(measure: Measure, units: [Unit]) -> Exact? {
   var observed = Exact(0, 1)
   for unit in units { observed = observed.plus(disagreement(measure, all, unit)) }
   Exact(1, 1).minus(observed.over(disagreement(measure, all, all)))
+}
+
+pub fn merged(label: Label, first: Category, second: Category) -> Label {
+  categories: List<Size> = [0, 1, 2, 3]
+  categories.filter(x => x != second and (label.has(x) or (x == first and label.has(second))))
+}
+
+// What a unit's disagreement would lose if analysts didn't mix up these two categories.
+fn mixed_up(
+  measure: Measure,
+  all: [Label],
+  unit: Unit,
+  first: Category,
+  second: Category,
+) -> Exact {
+  var total = Exact(0, 1)
+  for a in unit {
+    for b in unit {
+      a_part = a.filter(x => x == first or x == second)
+      b_part = b.filter(x => x == first or x == second)
+      if a_part.is_empty() or b_part.is_empty() or a_part == b_part { continue }
+      is_nested = a.all(x => b.has(x)) or b.all(x => a.has(x))
+      if a_part.size != b_part.size and not is_nested { continue }
+      left = distance(measure, all, merged(a, first, second), merged(b, first, second))
+      total = total.plus(distance(measure, all, a, b).minus(left))
+    }
+  }
+
+  total.over(Exact(unit.size - 1, 1))
+}
+
+pub fn confusions(measure: Measure, units: [Unit]) -> List<Confusion> {
+  all = all_labels(units)
+  var found = List<(Exact, Confusion)>()
+  for first in 0..4 {
+    for second in first + 1..4 {
+      var total = Exact(0, 1), positions = List<Size>()
+      for at, unit in units {
+        amount = mixed_up(measure, all, unit, first, second)
+        total = total.plus(amount)
+        if amount.top != 0 { positions.push(at) }
+      }
+
+      if positions.is_empty() { continue }
+      cost = total.over(disagreement(measure, all, all))
+      found.push((total, Confusion { first, second, cost: cost.ratio(), units: positions }))
+    }
+  }
+
+  found.sort_with((a, b) => a.0.minus(b.0).top > 0)
+  found.map(pair => pair.1)
 }

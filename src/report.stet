@@ -65,9 +65,40 @@ fn verdict(score: Score, threshold: Threshold) -> Str {
 
 fn details(finding: Finding) -> Text {
   name = finding.question.name
-  line(match finding.score {
+  heading = line(match finding.score {
     :alpha(ratio) => "{name}: alpha is exactly {ratio.exact_text()}."
     :no_pairs => "{name}: alpha is undefined, as no submission has labels from two analysts."
     :no_variation => "{name}: alpha is undefined, as all of the labels compared are the same."
   })
+
+  heading + pair_table(finding)
 }
+
+fn pair_table(finding: Finding) -> Text {
+  if finding.pairs.is_empty() { return "" }
+  var rows: List<List<Text>> = [["Confused pair", "Cost", "Seen in"]]
+  for pair in finding.pairs {
+    rows.push([
+      "{pair.first} / {pair.second}",
+      "{pair.cost.rounded_down()}",
+      first_few(pair.submissions),
+    ])
+  }
+
+  indented(
+    unicode.format_table(rows, [:left, :right]) + left_out(finding.pair_count - finding.pairs.size)
+  )
+}
+
+const ids_shown = 4
+
+fn first_few(ids: [Text]) -> Text {
+  shown = ids.first_items(ids_shown).join(", ")
+  if ids.size > ids_shown { "{shown} and {ids.size - ids_shown} more" } else { shown }
+}
+
+fn left_out(count: Int) -> Text {
+  if count == 0 { "" } else { line("... and {count} more, which a higher --top shows.") }
+}
+
+fn indented(lines: Str) -> Text { lines.lines().map(each => "  {each}\n").join("") }

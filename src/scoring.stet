@@ -22,6 +22,16 @@ pub fn units(submissions: [Submission], question: Size) -> List<Unit> {
   submissions.filter_map(submission => unit(submission, question))
 }
 
+// For each of `units`, the position of the submission that it came from.
+pub fn sources(submissions: [Submission], question: Size) -> List<Size> {
+  var positions = List<Size>()
+  for at, submission in submissions {
+    if unit(submission, question) is not none { positions.push(at) }
+  }
+
+  positions
+}
+
 pub fn Score.of_units(measure: Measure, compared: [Unit]) -> Score {
   // **One category.** Whatever Python would say, there's a score just when two labels differ.
   claim (result is :alpha(_))
