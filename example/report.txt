@@ -10,16 +10,16 @@ submitter     nominal        10      0.870  passed
 confidential: alpha is undefined, as all of the labels compared are the same.
 
 topics: alpha is exactly 501/836.
-  Confused pair               Cost  Seen in
-  eviction / notice periods  0.328  S01, S05, S10
-  bonds / pets               0.071  S06
+  Confused pair               Cost  Alpha if merged        Seen in
+  eviction / notice periods  0.328  0.921 (would pass)     S01, S05, S10
+  bonds / pets               0.071  0.648 (wouldn't pass)  S06
 
 support: alpha is exactly 2083/2520.
-  Confused pair                Cost  Seen in
-  support / strongly support  0.091  S07, S11
-  oppose / support            0.063  S06
-  strongly oppose / oppose    0.018  S02
+  Confused pair                Cost  Alpha if merged     Seen in
+  support / strongly support  0.091  0.822 (would pass)  S07, S11
+  oppose / support            0.063  not neighbours      S06
+  strongly oppose / oppose    0.018  0.805 (would pass)  S02
 
 submitter: alpha is exactly 27/31.
-  Confused pair           Cost  Seen in
-  individual / business  0.129  S06
+  Confused pair           Cost  Alpha if merged     Seen in
+  individual / business  0.129  1.000 (would pass)  S06

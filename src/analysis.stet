@@ -2,13 +2,20 @@
 import ./alpha { Alpha }
 import ./codebook { Question }
 import ./labels { Submission }
+import ./merging
 import ./ratio { Ratio }
 import ./scoring { Score, Threshold }
 
 // How many entries a ranked list shows.
 pub type Top = Int where it >= 1, "has to be at least 1"
 
-pub data ConfusedPair { first: Text, second: Text, cost: Ratio, submissions: List<Text> }
+pub data ConfusedPair {
+  first: Text,
+  second: Text,
+  cost: Ratio,
+  if_merged: Score?,  // None if the two can't be merged.
+  submissions: List<Text>,
+}
 
 pub data Finding {
   question: Question,
@@ -43,6 +50,7 @@ fn examine(question: Question, at: Size, submissions: [Submission], top: Top) ->
     first: question.categories[confusion.first],
     second: question.categories[confusion.second],
     cost: confusion.cost,
+    if_merged: merging.score(measure, units, confusion.first, confusion.second),
     submissions: confusion.units.map(unit => submissions[sources[unit]].id),
   })
 

@@ -63,6 +63,13 @@ test "one category, or no labels at all, is undefined and isn't passed" with sce
   })
 }
 
+test "a merge that leaves one category isn't offered as a way to pass" with scenarios {
+  with_tool(() => {
+    result = run_rows("1,Ann,a 1,Bo,b 2,Ann,a 2,Bo,a")
+    expect result.stdout.contains("a / b          1.000  undefined (wouldn't pass)  1\n")
+  })
+}
+
 test "long lists are cut short, and say so" with scenarios {
   with_tool(() => {
     var rows = "lone,Ann,a 0,Ann,a 0,Bo,b"

@@ -8,7 +8,7 @@ import ./scoring { Score, Threshold }
 pub fn text(read: Labels, found: Analysis) -> Text {
   findings = found.findings.sorted_by(finding => weakness_order(finding.score))
   var sections: List<Text> = [overview(read), summary(findings, found.threshold)]
-  sections.append(findings.map(finding => details(finding)))
+  sections.append(findings.map(finding => details(finding, found.threshold)))
   sections.join("\n")
 }
 
@@ -63,7 +63,7 @@ fn verdict(score: Score, threshold: Threshold) -> Str {
   }
 }
 
-fn details(finding: Finding) -> Text {
+fn details(finding: Finding, threshold: Threshold) -> Text {
   name = finding.question.name
   heading = line(match finding.score {
     :alpha(ratio) => "{name}: alpha is exactly {ratio.exact_text()}."
@@ -71,16 +71,17 @@ fn details(finding: Finding) -> Text {
     :no_variation => "{name}: alpha is undefined, as all of the labels compared are the same."
   })
 
-  heading + pair_table(finding)
+  heading + pair_table(finding, threshold)
 }
 
-fn pair_table(finding: Finding) -> Text {
+fn pair_table(finding: Finding, threshold: Threshold) -> Text {
   if finding.pairs.is_empty() { return "" }
-  var rows: List<List<Text>> = [["Confused pair", "Cost", "Seen in"]]
+  var rows: List<List<Text>> = [["Confused pair", "Cost", "Alpha if merged", "Seen in"]]
   for pair in finding.pairs {
     rows.push([
       "{pair.first} / {pair.second}",
       "{pair.cost.rounded_down()}",
+      merge_text(pair.if_merged, threshold),
       first_few(pair.submissions),
     ])
   }
@@ -88,6 +89,11 @@ fn pair_table(finding: Finding) -> Text {
   indented(
     unicode.format_table(rows, [:left, :right]) + left_out(finding.pair_count - finding.pairs.size)
   )
+}
+
+fn merge_text(if_merged: Score?, threshold: Threshold) -> Text {
+  score = if_merged else return "not neighbours"
+  "{score_text(score)} ({if score.passes(threshold) { "would pass" } else { "wouldn't pass" }})"
 }
 
 const ids_shown = 4

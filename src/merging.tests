@@ -1,0 +1,50 @@
+import ./codebook { Kind }
+import ./labels
+import ./model
+import ./ratio { Ratio }
+import ./scoring
+
+expect merged([1, 2, 3], 0, 3) == [0, 1, 2]
+expect merged([1, 2, 3], 1, 3) == [1, 2]
+
+test "merging the only two categories in use leaves no score, and not a perfect one" {
+  expect score(each(Measure.all), [[[0], [1]], [[1], [1]]], 0, 1) == :no_variation
+}
+
+test "a merge can lower the score, since chance then agrees more often" {
+  units: List<Unit> = [[[0], [0]], [[0], [0]], [[1], [1]], [[1], [1]], [[0], [1]], [[0], [2]]]
+  expect Score.of_units(:nominal, units) == :alpha(Ratio(19, 41))
+  expect score(:nominal, units, 0, 1) == :alpha(Ratio(0, 1))
+}
+
+// Reads the drawn labels as a user's files, in which category i is called names[i].
+fn read_as(kind: Kind, drawn: model.Units, names: [Text]) -> List<Unit> {
+  var distinct_names = List<Text>(), rows = "submission,analyst,q\n"
+  for name in names { distinct_names.push_unique(name) }
+  for id, unit in model.units(kind.measure, drawn) {
+    for analyst, label in unit {
+      rows += "{id},{analyst},{label.map(i => names[i]).join(";")}\n"
+    }
+  }
+
+  questions = codebook.read("question,kind,categories\nq,{kind.name},{distinct_names.join(";")}")
+  scoring.units(labels.read(rows, questions).submissions, 0)
+}
+
+test "a merge scores the same as relabelled files do" (
+  kind: Kind,
+  drawn: model.Units,
+  kept: model.Pick,
+  dropped: model.Pick,
+) {
+  var names: List<Text> = ["a", "b", "c", "d"]
+  predicted = score(kind.measure, read_as(kind, drawn, names), kept, dropped)
+  if kind == :ordered and kept != dropped + 1 and dropped != kept + 1 {
+    expect predicted == none
+    return
+  }
+
+  names[kept] = "both"
+  names[dropped] = "both"
+  expect predicted == Score.of_units(kind.measure, read_as(kind, drawn, names))
+}
