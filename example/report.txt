@@ -23,3 +23,18 @@ support: alpha is exactly 2083/2520.
 submitter: alpha is exactly 27/31.
   Confused pair           Cost  Alpha if merged     Seen in
   individual / business  0.129  1.000 (would pass)  S06
+
+Submissions to discuss together, costliest first:
+  S06 (cost 0.264)
+    submitter: Ben [business], Chen [individual]
+    support: Ben [oppose], Chen [support]
+    topics: Ben [bonds; pets], Chen [pets]
+  S05 (cost 0.125)
+    topics: Aroha [eviction], Ben [notice periods], Chen [eviction; notice periods]
+  S10 (cost 0.107)
+    topics: Aroha [notice periods], Chen [eviction]
+  S01 (cost 0.095)
+    topics: Aroha [rent; eviction], Ben [rent; notice periods]
+  S07 (cost 0.045)
+    support: Aroha [strongly support], Chen [support]
+  ... and 2 more, which a higher --top shows.

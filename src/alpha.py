@@ -8,7 +8,7 @@ from collections import Counter, defaultdict
 from fractions import Fraction
 from itertools import combinations
 
-from stet import Confusion, Measure, Ratio
+from stet import Confusion, Dispute, Measure, Ratio
 
 
 class Nominal:
@@ -120,6 +120,10 @@ def merged(label, first, second):
     return tuple(sorted({first if category == second else category for category in label}))
 
 
+def largest_first(amounts):
+    return sorted(amounts, key=lambda key: (-amounts[key], key))
+
+
 def to_ratio(fraction):
     return Ratio(fraction.numerator, fraction.denominator)
 
@@ -141,5 +145,17 @@ def confusions(measure, units):
             positions[pair] += unit_positions
     return [
         Confusion(*pair, to_ratio(amounts[pair] / question.expected), sorted(positions[pair]))
-        for pair in sorted(amounts, key=lambda pair: (-amounts[pair], pair))
+        for pair in largest_first(amounts)
     ]
+
+
+def disputes(codings):
+    costs = Counter()
+    for coding in codings:
+        question = Question(coding.measure, coding.units)
+        for unit, positions in question.positions.items():
+            if observed := question.observed_in(unit):
+                cost = observed / question.expected
+                for position in positions:
+                    costs[coding.sources[position]] += cost
+    return [Dispute(submission, to_ratio(costs[submission])) for submission in largest_first(costs)]

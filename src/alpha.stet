@@ -27,10 +27,21 @@ pub data Confusion {
   units: List<Size>,  // The positions of the units where it happened, in order.
 } where first < second
 
+// One question's units, and the position of the submission that each came from.
+pub data Coding { measure: Measure, units: List<Unit>, sources: List<Size> }
+  where units.size == sources.size
+
+// The cost is what the submission's disagreements take off alpha, added up over the questions.
+pub data Dispute { submission: Size, cost: Ratio }
+
 pub port Alpha {
   // Returns none if no two labels differ, since chance would then agree every time too.
   score(measure: Measure, units: [Unit]) readonly -> Ratio?
 
   // Every pair that was mixed up, costliest first. Ties are in the order of the categories.
   confusions(measure: Measure, units: [Unit]) readonly -> List<Confusion>
+
+  // Every submission whose labels differ, costliest first. Ties are in the order of the
+  // submissions.
+  disputes(codings: [Coding]) readonly -> List<Dispute>
 }

@@ -85,3 +85,29 @@ test "confusions match the definition" (measure: Measure, drawn: model.Units) {
   units = model.units(measure, drawn)
   expect Alpha.confusions(measure, units) == model.confusions(measure, units)
 }
+
+test "a submission's costs are added up over the questions, and ties keep their order" {
+  codings = [
+    Coding { measure: :nominal, units: units_of("12 11 21"), sources: [0, 1, 3] },
+    Coding { measure: :ordinal, units: units_of("11 11"), sources: [0, 3] },
+    Coding { measure: :nominal, units: units_of("12 21 11"), sources: [2, 3, 4] },
+  ]
+
+  expect Alpha.disputes(codings) == [
+    Dispute { submission: 3, cost: Ratio(5, 4) },
+    Dispute { submission: 0, cost: Ratio(5, 8) },
+    Dispute { submission: 2, cost: Ratio(5, 8) },
+  ]
+}
+
+test "the submissions' costs add up to what alpha lost" (measure: Measure, drawn: model.Units) {
+  units = model.units(measure, drawn)
+  sources = List.filled_by(units.size, at => Size(at))
+  disputes = Alpha.disputes([Coding { measure, units, sources }])
+  expect disputes.map(dispute => dispute.submission).sorted()
+    == sources.filter(at => units[at].any(label => label != units[at][0]))
+
+  var left = model.Exact(1, 1)
+  for dispute in disputes { left = left.minus(model.Exact.from_ratio(dispute.cost)) }
+  if model.alpha(measure, units) is some(expected) { expect left == expected }
+}

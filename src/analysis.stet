@@ -1,6 +1,7 @@
 // Everything that the report says, before it's put into words.
-import ./alpha { Alpha }
+import ./alpha { Alpha, Coding }
 import ./codebook { Question }
+import ./discussion { Agenda }
 import ./labels { Submission }
 import ./merging
 import ./ratio { Ratio }
@@ -25,7 +26,7 @@ pub data Finding {
   pair_count: Size,
 }
 
-pub data Analysis { threshold: Threshold, findings: List<Finding> }
+pub data Analysis { threshold: Threshold, findings: List<Finding>, agenda: Agenda }
 
 pub fn Analysis.new(
   questions: [Question],
@@ -33,27 +34,29 @@ pub fn Analysis.new(
   threshold: Threshold,
   top: Top,
 ) -> Analysis {
-  findings = List.filled_by(questions.size, at => examine(questions[at], at, submissions, top))
-  Analysis { threshold, findings }
+  codings = List.filled_by(
+    questions.size,
+    at => scoring.coding(submissions, at, questions[at].kind.measure),
+  )
+  findings =
+    List.filled_by(questions.size, at => examine(questions[at], codings[at], submissions, top))
+  Analysis { threshold, findings, agenda: Agenda(questions, codings, submissions, top) }
 }
 
 pub fn Analysis.all_pass(self) -> Bool {
   @findings.all(finding => finding.score.passes(@threshold))
 }
 
-fn examine(question: Question, at: Size, submissions: [Submission], top: Top) -> Finding {
-  measure = question.kind.measure
-  units = scoring.units(submissions, at)
-  sources = scoring.sources(submissions, at)
-  confusions = Alpha.confusions(measure, units)
+fn examine(question: Question, coding: Coding, submissions: [Submission], top: Top) -> Finding {
+  confusions = Alpha.confusions(coding.measure, coding.units)
   pairs = confusions.first_items(top).map(confusion => ConfusedPair {
     first: question.categories[confusion.first],
     second: question.categories[confusion.second],
     cost: confusion.cost,
-    if_merged: merging.score(measure, units, confusion.first, confusion.second),
-    submissions: confusion.units.map(unit => submissions[sources[unit]].id),
+    if_merged: merging.score(coding.measure, coding.units, confusion.first, confusion.second),
+    submissions: confusion.units.map(unit => submissions[coding.sources[unit]].id),
   })
 
-  score = Score.of_units(measure, units)
-  Finding { question, compared: units.size, score, pairs, pair_count: confusions.size }
+  score = Score.of_units(coding.measure, coding.units)
+  Finding { question, compared: coding.units.size, score, pairs, pair_count: confusions.size }
 }

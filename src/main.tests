@@ -77,6 +77,7 @@ test "long lists are cut short, and say so" with scenarios {
     report = run_rows(rows, "--top 1").stdout
     expect report.contains("b / c") and not report.contains("a / b")
     expect report.contains("1, 2, 3, 4 and 2 more\n  ... and 1 more, which a higher --top shows.\n")
+    expect report.ends_with("[b]\n  ... and 6 more, which a higher --top shows.\n")
     expect run_rows(rows, "--top 0").exit_code == 2
   })
 }

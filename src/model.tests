@@ -18,6 +18,12 @@ pub fn Exact.minus(self, other: Exact) -> Exact { @plus(Exact(-other.top, other.
 pub fn Exact.over(self, other: Exact) -> Exact { Exact(@top * other.bottom, @bottom * other.top) }
 pub fn Exact.ratio(self) -> Ratio { Ratio(@top, @bottom) }
 
+pub fn Exact.from_ratio(ratio: Ratio) -> Exact {
+  (some(top), some(bottom)) = (ratio.numerator.to_int(), ratio.denominator.to_int())
+    else panic("the tests' fractions are small")
+  Exact(top, bottom)
+}
+
 // Generated labels use four categories, so that they often coincide.
 pub type Pick = Int where 0 <= it <= 3
 pub data Picks { first: Pick, others: List<Pick> } where others.size <= 3

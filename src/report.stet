@@ -2,6 +2,7 @@
 import printf
 import unicode
 import ./analysis { Analysis, Finding }
+import ./discussion { Agenda }
 import ./labels { Labels }
 import ./scoring { Score, Threshold }
 
@@ -9,6 +10,7 @@ pub fn text(read: Labels, found: Analysis) -> Text {
   findings = found.findings.sorted_by(finding => weakness_order(finding.score))
   var sections: List<Text> = [overview(read), summary(findings, found.threshold)]
   sections.append(findings.map(finding => details(finding, found.threshold)))
+  sections.push(agenda_text(found.agenda))
   sections.join("\n")
 }
 
@@ -101,6 +103,21 @@ const ids_shown = 4
 fn first_few(ids: [Text]) -> Text {
   shown = ids.first_items(ids_shown).join(", ")
   if ids.size > ids_shown { "{shown} and {ids.size - ids_shown} more" } else { shown }
+}
+
+fn agenda_text(agenda: Agenda) -> Text {
+  if agenda.items.is_empty() { return line("There are no disagreements to discuss.") }
+  var items = ""
+  for item in agenda.items {
+    items += line("{item.submission} (cost {item.cost.rounded_down()})")
+    for point in item.points {
+      views = point.views.map(view => "{view.analyst} [{view.categories.join("; ")}]")
+      items += line("  {point.question}: {views.join(", ")}")
+    }
+  }
+
+  line("Submissions to discuss together, costliest first:")
+    + indented(items + left_out(agenda.disputed - agenda.items.size))
 }
 
 fn left_out(count: Int) -> Text {

@@ -1,5 +1,5 @@
 // Decides which labels are compared, and whether a question passes.
-import ./alpha { Alpha, Measure, Unit }
+import ./alpha { Alpha, Coding, Measure, Unit }
 import ./labels { Submission }
 import ./ratio { Ratio, Thousandths }
 
@@ -22,14 +22,14 @@ pub fn units(submissions: [Submission], question: Size) -> List<Unit> {
   submissions.filter_map(submission => unit(submission, question))
 }
 
-// For each of `units`, the position of the submission that it came from.
-pub fn sources(submissions: [Submission], question: Size) -> List<Size> {
-  var positions = List<Size>()
+// All that Python is told about a question.
+pub fn coding(submissions: [Submission], question: Size, measure: Measure) -> Coding {
+  var sources = List<Size>()
   for at, submission in submissions {
-    if unit(submission, question) is not none { positions.push(at) }
+    if unit(submission, question) is not none { sources.push(at) }
   }
 
-  positions
+  Coding { measure, units: units(submissions, question), sources }
 }
 
 pub fn Score.of_units(measure: Measure, compared: [Unit]) -> Score {
