@@ -6,7 +6,8 @@ disagreement within each unit, and the expected one among all labels, as if they
 
 from collections import Counter, defaultdict
 from fractions import Fraction
-from itertools import combinations
+from functools import cache
+from itertools import combinations, pairwise
 
 from stet import Confusion, Dispute, Measure, Ratio
 
@@ -39,7 +40,8 @@ class Ordinal:
         return (self.ranks[a] - self.ranks[b]) ** 2
 
     def total_distance(self):
-        return sum_over_pairs(self.counts, self.distance)
+        pairs = combinations(self.counts, 2)
+        return sum(self.counts[a] * self.counts[b] * self.distance(a, b) for a, b in pairs)
 
 
 class Masi:
@@ -52,9 +54,47 @@ class Masi:
         return masi_distance(len(a), len(b), len(set(a) & set(b)))
 
     def total_distance(self):
-        return sum_over_pairs(self.counts, self.distance)
+        # Nearly every set may be different, which makes too many pairs to visit. But a distance
+        # depends only on three sizes, so it's enough to count the pairs that have each.
+        groups = defaultdict(SetGroup)
+        for label in self.counts.elements():
+            groups[len(label)].add(label)
+
+        pairs = Counter()
+        for label, count in self.counts.items():
+            for size, group in groups.items():
+                for shared, others in enumerate(group.count_by_overlap(label)):
+                    if others:
+                        pairs[len(label), size, shared] += count * others
+
+        # That counted each pair from both ends, and each label with itself, at no distance.
+        return sum(count * masi_distance(*sizes) for sizes, count in pairs.items()) / 2
 
 
+class SetGroup:
+    """Many sets, with one bit for each, so that a label can be compared with all of them at once."""
+
+    def __init__(self):
+        self.size = 0
+        self.holders = defaultdict(int)  # For each category, the sets that have it.
+
+    def add(self, label):
+        for category in label:
+            self.holders[category] |= 1 << self.size
+        self.size += 1
+
+    def count_by_overlap(self, label):
+        """Returns how many of the sets share no categories with `label`, how many share one, and so on."""
+        at_least = [(1 << self.size) - 1] + [0] * len(label)
+        for done, category in enumerate(label):
+            holders = self.holders[category]
+            for shared in range(done, -1, -1):
+                at_least[shared + 1] |= at_least[shared] & holders
+        totals = [sets.bit_count() for sets in at_least] + [0]
+        return [total - more for total, more in pairwise(totals)]
+
+
+@cache
 def masi_distance(a_size, b_size, shared):
     jaccard = Fraction(shared, a_size + b_size - shared)
     if shared == a_size == b_size:
@@ -64,10 +104,6 @@ def masi_distance(a_size, b_size, shared):
     else:
         monotonicity = Fraction(1, 3)
     return 1 - jaccard * monotonicity
-
-
-def sum_over_pairs(counts, distance):
-    return sum(counts[a] * counts[b] * distance(a, b) for a, b in combinations(counts, 2))
 
 
 # Each is made from a count of every label. `distance` is between two different labels, and

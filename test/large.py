@@ -1,0 +1,47 @@
+#!/usr/bin/env python3
+"""Runs the built program on 20,000 submissions, where nearly every set of topics is different.
+
+It then renames the analysts, shuffles the rows and adds blanks, and expects the same exact scores.
+"""
+import os
+import random
+import subprocess
+
+rng = random.Random(1)
+GROUPS, STEPS, TOPICS = ([f"c{i}" for i in range(count)] for count in (12, 7, 40))
+
+with open("codebook.csv", "w") as codebook:
+    print("question,kind,categories", file=codebook)
+    print("group,unordered," + ";".join(GROUPS), file=codebook)
+    print("support,ordered," + ";".join(STEPS), file=codebook)
+    print("topics,multiple," + ";".join(TOPICS), file=codebook)
+
+
+def usually(category, others):
+    return category if rng.random() < 0.9 else rng.choice(others)
+
+
+def exact_scores(rows):
+    with open("labels.csv", "w") as labels:
+        print("submission,analyst,group,support,topics", file=labels)
+        labels.writelines(",".join(map(str, row)) + "\n" for row in rows)
+    command = [os.environ["PROGRAM"], "codebook.csv", "labels.csv"]
+    run = subprocess.run(command, capture_output=True, text=True, timeout=120)
+    assert run.returncode == 1, run.stderr
+    return [line for line in run.stdout.splitlines() if "alpha is exactly" in line]
+
+
+rows = []
+for submission in range(20_000):
+    group, step, topics = rng.choice(GROUPS), rng.choice(STEPS), rng.sample(TOPICS, rng.randint(1, 6))
+    for analyst in rng.sample(range(20), rng.choices([1, 2, 3], [6, 3, 1])[0]):
+        given = ";".join(usually(topic, TOPICS) for topic in topics)
+        rows.append((submission, analyst, usually(group, GROUPS), usually(step, STEPS), given))
+
+scores = exact_scores(rows)
+assert len(scores) == 3, scores
+
+rows = [(submission, 19 - analyst, *answers) for submission, analyst, *answers in rows]
+rows += [(submission, "absent", "", "", "") for submission in range(0, 20_000, 3)]
+rng.shuffle(rows)
+assert exact_scores(rows) == scores
