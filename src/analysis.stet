@@ -1,5 +1,5 @@
 // Everything that the report says, before it's put into words.
-import ./alpha { Alpha, Coding }
+import ./alpha { Alpha, Coding, Confusion, Measure }
 import ./codebook { Question }
 import ./discussion { Agenda }
 import ./labels { Submission }
@@ -49,7 +49,7 @@ pub fn Analysis.all_pass(self) -> Bool {
 
 fn examine(question: Question, coding: Coding, submissions: [Submission], top: Top) -> Finding {
   confusions = Alpha.confusions(coding.measure, coding.units)
-  pairs = confusions.first_items(top).map(confusion => ConfusedPair {
+  pairs = shortlist(coding.measure, confusions, top).map(confusion => ConfusedPair {
     first: question.categories[confusion.first],
     second: question.categories[confusion.second],
     cost: confusion.cost,
@@ -59,4 +59,17 @@ fn examine(question: Question, coding: Coding, submissions: [Submission], top: T
 
   score = Score.of_units(coding.measure, coding.units)
   Finding { question, compared: coding.units.size, score, pairs, pair_count: confusions.size }
+}
+
+// The costliest pairs, and the costliest that can be merged. On a scale, far misses cost the most,
+// so they could otherwise crowd out every merge.
+fn shortlist(measure: Measure, confusions: [Confusion], top: Top) -> List<Confusion> {
+  var chosen = List<Confusion>(), merges = 0
+  for rank, confusion in confusions {
+    can_merge = merging.is_possible(measure, confusion.first, confusion.second)
+    if can_merge { merges += 1 }
+    if rank < top or (can_merge and merges <= top) { chosen.push(confusion) }
+  }
+
+  chosen
 }

@@ -2,10 +2,13 @@
 import ./alpha { Category, Label, Measure, Unit }
 import ./scoring { Score }
 
-// Returns none for steps of a scale that aren't neighbours, as the merged one would have no place
-// in the order.
+// Steps of a scale have to be neighbours, or the merged one would have no place in the order.
+pub fn is_possible(measure: Measure, first: Category, second: Category) -> Bool {
+  measure != :ordinal or (first - second).abs() == 1
+}
+
 pub fn score(measure: Measure, units: [Unit], kept: Category, dropped: Category) -> Score? {
-  if measure == :ordinal and (kept - dropped).abs() != 1 { return none }
+  if not is_possible(measure, kept, dropped) { return none }
   Score.of_units(measure, units.map(unit => unit.map(label => merged(label, kept, dropped))))
 }
 

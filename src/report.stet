@@ -4,6 +4,7 @@ import unicode
 import ./analysis { Analysis, Finding }
 import ./discussion { Agenda }
 import ./labels { Labels }
+import ./ratio { Ratio }
 import ./scoring { Score, Threshold }
 
 pub fn text(read: Labels, found: Analysis) -> Text {
@@ -16,7 +17,7 @@ pub fn text(read: Labels, found: Analysis) -> Text {
 
 // Undefined scores come first, and then the lowest.
 fn weakness_order(score: Score) -> (Bool, Int) {
-  if score is :alpha(ratio) { (true, ratio.rounded_down().units) } else { (false, 0) }
+  if score is :alpha(exact) { (true, exact.rounded_down().units) } else { (false, 0) }
 }
 
 // Names come from the files, so they could hold a line break or a terminal's escape codes.
@@ -25,7 +26,7 @@ fn line(words: Str) -> Text { "{printf.replace_control_chars(words)}\n" }
 fn overview(read: Labels) -> Text {
   total = read.submissions.size.with_noun("submission", "submissions")
   reread = read.submissions.count(submission => submission.readings.size > 1)
-  var section = line("{total}, with {reread} read more than once.")
+  var section = line("{total}, with {reread.with_commas()} read more than once.")
   if not read.ignored_columns.is_empty() {
     section += line("Not in the codebook, so not scored: {read.ignored_columns.join(", ")}.")
   }
@@ -39,7 +40,7 @@ fn summary(findings: [Finding], threshold: Threshold) -> Text {
     rows.push([
       finding.question.name,
       finding.question.kind.measure_name,
-      "{finding.compared}",
+      finding.compared.with_commas(),
       score_text(finding.score),
       verdict(finding.score, threshold),
     ])
@@ -52,7 +53,7 @@ fn summary(findings: [Finding], threshold: Threshold) -> Text {
 }
 
 fn score_text(score: Score) -> Text {
-  if score is :alpha(ratio) { "{ratio.rounded_down()}" } else { "undefined" }
+  if score is :alpha(exact) { "{exact.rounded_down()}" } else { "undefined" }
 }
 
 fn verdict(score: Score, threshold: Threshold) -> Str {
@@ -68,7 +69,7 @@ fn verdict(score: Score, threshold: Threshold) -> Str {
 fn details(finding: Finding, threshold: Threshold) -> Text {
   name = finding.question.name
   heading = line(match finding.score {
-    :alpha(ratio) => "{name}: alpha is exactly {ratio.exact_text()}."
+    :alpha(exact) => "{name}: alpha is exactly {exact.exact_text()}."
     :no_pairs => "{name}: alpha is undefined, as no submission has labels from two analysts."
     :no_variation => "{name}: alpha is undefined, as all of the labels compared are the same."
   })
@@ -82,7 +83,7 @@ fn pair_table(finding: Finding, threshold: Threshold) -> Text {
   for pair in finding.pairs {
     rows.push([
       "{pair.first} / {pair.second}",
-      "{pair.cost.rounded_down()}",
+      cost_text(pair.cost),
       merge_text(pair.if_merged, threshold),
       first_few(pair.submissions),
     ])
@@ -91,6 +92,12 @@ fn pair_table(finding: Finding, threshold: Threshold) -> Text {
   indented(
     unicode.format_table(rows, [:left, :right]) + left_out(finding.pair_count - finding.pairs.size)
   )
+}
+
+// In a large consultation each cost is tiny, but none is nothing.
+fn cost_text(cost: Ratio) -> Text {
+  rounded = cost.rounded_down()
+  if rounded == 0 { "<0.001" } else { "{rounded}" }
 }
 
 fn merge_text(if_merged: Score?, threshold: Threshold) -> Text {
@@ -102,14 +109,18 @@ const ids_shown = 4
 
 fn first_few(ids: [Text]) -> Text {
   shown = ids.first_items(ids_shown).join(", ")
-  if ids.size > ids_shown { "{shown} and {ids.size - ids_shown} more" } else { shown }
+  if ids.size > ids_shown {
+    "{shown} and {(ids.size - ids_shown).with_commas()} more"
+  } else {
+    shown
+  }
 }
 
 fn agenda_text(agenda: Agenda) -> Text {
   if agenda.items.is_empty() { return line("There are no disagreements to discuss.") }
   var items = ""
   for item in agenda.items {
-    items += line("{item.submission} (cost {item.cost.rounded_down()})")
+    items += line("{item.submission} (cost {cost_text(item.cost)})")
     for point in item.points {
       views = point.views.map(view => "{view.analyst} [{view.categories.join("; ")}]")
       items += line("  {point.question}: {views.join(", ")}")
@@ -121,7 +132,11 @@ fn agenda_text(agenda: Agenda) -> Text {
 }
 
 fn left_out(count: Int) -> Text {
-  if count == 0 { "" } else { line("... and {count} more, which a higher --top shows.") }
+  if count == 0 {
+    ""
+  } else {
+    line("... and {count.with_commas()} more, which a higher --top shows.")
+  }
 }
 
 fn indented(lines: Str) -> Text { lines.lines().map(each => "  {each}\n").join("") }
