@@ -34,6 +34,13 @@ pub fn Analysis.new(
   threshold: Threshold,
   top: Top,
 ) -> Analysis {
+  // **One category.** Each question has a score just when its own compared labels differ.
+  claim result.threshold == threshold and result.findings.size == questions.size
+  claim every at in 0..questions.size {
+    (result.findings[at].score is :alpha(_))
+      == scoring.has_variation(scoring.comparable(submissions, at))
+  }
+
   codings = List.filled_by(
     questions.size,
     at => scoring.coding(submissions, at, questions[at].kind.measure),
@@ -44,10 +51,17 @@ pub fn Analysis.new(
 }
 
 pub fn Analysis.all_pass(self) -> Bool {
+  // The run never succeeds while a score is undefined.
+  claim if result {
+    every finding in @findings { finding.score is :alpha(_) }
+  }
+
   @findings.all(finding => finding.score.passes(@threshold))
 }
 
 fn examine(question: Question, coding: Coding, submissions: [Submission], top: Top) -> Finding {
+  claim (result.score is :alpha(_)) == scoring.has_variation(coding.units)
+
   confusions = Alpha.confusions(coding.measure, coding.units)
   pairs = shortlist(coding.measure, confusions, top).map(confusion => ConfusedPair {
     first: question.categories[confusion.first],

@@ -13,6 +13,13 @@ pub fn score(measure: Measure, units: [Unit], kept: Category, dropped: Category)
 }
 
 fn merged(label: Label, kept: Category, dropped: Category) -> Label {
+  // The dropped category becomes the kept one, and no other is gained or lost.
+  claim every category: Category {
+    result.has(category)
+      == ((label.has(category) and category != dropped)
+        or (category == kept and label.has(dropped)))
+  }
+
   var categories = List<Category>()
   for category in label {
     categories.push_unique(if category == dropped { kept } else { category })

@@ -17,6 +17,9 @@ pub fn Ratio.new(numerator: Int, denominator: Int) -> Ratio {
 
 // Rounding is always down, so that a score just under the threshold isn't shown as reaching it.
 pub fn Ratio.rounded_down(self) -> Thousandths {
+  claim result.units * @denominator.value() <= @numerator.value() * 1000
+  claim @numerator.value() * 1000 < (result.units + 1) * @denominator.value()
+
   division =
     @numerator.mul_int(1000).div_rem_floor(@denominator) else panic("a denominator is above zero")
   Thousandths.units(division.quotient.to_int() else panic("scores and costs are small"))

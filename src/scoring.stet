@@ -1,6 +1,6 @@
 // Decides which labels are compared, and whether a question passes.
-import ./alpha { Alpha, Coding, Measure, Unit }
-import ./labels { Submission }
+import ./alpha { Alpha, Coding, Label, Measure, Unit }
+import ./labels { Reading, Submission }
 import ./ratio { Ratio, Thousandths }
 
 pub type Threshold = Thousandths where 0 < it <= 1, "has to be above 0, and at most 1"
@@ -13,17 +13,33 @@ pub type Score =
 // The labels that a submission has for a question, without blanks or the names of analysts.
 // Returns none if there are fewer than two, since there's nothing to compare.
 pub fn unit(submission: Submission, question: Size) -> Unit? {
+  // **Blanks.** Each label is counted as often as it was given, and nothing else is counted.
+  claim (result is not none)
+    == (submission.readings.count(reading => reading.answers[question] is not none) >= 2)
+  claim if result is some(compared) {
+    every label: Label {
+      compared.count(each => each == label)
+        == submission.readings.count(reading => reading.answers[question] == label)
+    }
+  }
+
+  claim if result is some(compared) { compared == filled_in(submission.readings, question) }
+
   given = submission.readings.filter_map(reading => reading.answers[question])
   if given.size < 2 { return none }
   given
 }
 
 pub fn units(submissions: [Submission], question: Size) -> List<Unit> {
+  claim result == comparable(submissions, question)
+
   submissions.filter_map(submission => unit(submission, question))
 }
 
 // All that Python is told about a question.
 pub fn coding(submissions: [Submission], question: Size, measure: Measure) -> Coding {
+  claim result.measure == measure and result.units == comparable(submissions, question)
+
   var sources = List<Size>()
   for at, submission in submissions {
     if unit(submission, question) is not none { sources.push(at) }
@@ -32,10 +48,50 @@ pub fn coding(submissions: [Submission], question: Size, measure: Measure) -> Co
   Coding { measure, units: units(submissions, question), sources }
 }
 
+// `unit` and `units` claim to equal these two, which the rules below are about.
+spec fn filled_in(readings: [Reading], question: Size) -> [Label] {
+  readings.filter_map(reading => if question < reading.answers.size {
+    reading.answers[question]
+  } else {
+    none
+  })
+}
+
+pub spec fn comparable(submissions: [Submission], question: Size) -> [[Label]] {
+  submissions.map(each => filled_in(each.readings, question)).filter(given => given.size >= 2)
+}
+
+// **Blanks.** A reading that leaves a question blank might as well not be there, wherever it comes.
+pub proof fn a_blank_changes_nothing(
+  earlier: [Reading],
+  blank: Reading,
+  later: [Reading],
+  question: Size,
+) {
+  require question < blank.answers.size and blank.answers[question] is none
+
+  claim filled_in(earlier + [blank] + later, question) == filled_in(earlier + later, question)
+}
+
+spec fn same_but_for_names(a: [Reading], b: [Reading]) -> Bool {
+  a.size == b.size and every at in 0..a.size { a[at].answers == b[at].answers }
+}
+
+// **Renaming.** Whatever the analysts are called, the same labels are compared.
+pub proof fn names_change_nothing(a: [Submission], b: [Submission], question: Size) {
+  require a.size == b.size
+  require every at in 0..a.size { same_but_for_names(a[at].readings, b[at].readings) }
+
+  claim comparable(a, question) == comparable(b, question)
+}
+
+pub spec fn has_variation(compared: [[Label]]) -> Bool {
+  compared.any(labels => labels.any(label => label != compared[0][0]))
+}
+
 pub fn Score.of_units(measure: Measure, compared: [Unit]) -> Score {
   // **One category.** Whatever Python would say, there's a score just when two labels differ.
-  claim (result is :alpha(_))
-    == compared.any(labels => labels.any(label => label != compared[0][0]))
+  claim (result is :alpha(_)) == has_variation(compared)
 
   if compared.is_empty() { return :no_pairs }
   first = compared[0][0]
