@@ -13,3 +13,16 @@
 4. A score is Krippendorff's alpha, exactly, by the measure that suits the question. Rounding never passes or fails a question.
 5. The score shown for a merge is the one we'd get by relabelling the submissions and running the command again.
 6. No label is dropped or guessed at, and nobody is compared with themselves. A file that would need that is refused.
+
+## Other rules that a user would notice
+- Scores and costs are shown rounded down to three places, so 0.7996 shows as 0.799 and can't look like a pass. Other tools may differ in the last digit. Each score's exact fraction is shown too.
+- A threshold is above 0, at most 1, and has at most three decimal places.
+- Names of columns, categories, analysts and submissions are matched without regard to case or the spaces around them. So "Ann" and "ann" are one analyst.
+- A cell with only spaces or semicolons is blank. A category repeated in a cell counts once. Empty rows are skipped.
+- A row with no submission, no analyst or the wrong number of cells is refused. Only the first mistake in the files is reported, with its line.
+- A column of labels that isn't in the codebook isn't scored, and the report names it.
+- If everyone gives the same set of categories to a multiple question, its score is undefined too.
+- In a multiple question, what only one analyst gave is confused with what only the other gave. If one set just adds to the other, each added category is confused with each shared one. So those pairs' costs can overlap, while with one category each they add up to 1 minus alpha.
+- On a scale, only neighbouring steps can be merged. The list has the `--top` costliest pairs and the `--top` costliest neighbours, so it can be longer than `--top`.
+- Questions are listed with undefined scores first, and then from the lowest score shown. Tied questions and pairs keep the codebook's order, and tied submissions the labels file's.
+- Submissions to discuss are ranked on all questions, including those that passed.
