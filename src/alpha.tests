@@ -39,6 +39,31 @@ test "on a scale, a near miss costs less than a far one" {
     == Alpha.score(:nominal, units_of("11 22 33 13"))
 }
 
+// Worked by hand. Steps 0, 2, 9 and 10 are given 1, 2, 3 and 2 times, so their ranks are 0.5, 2,
+// 4.5 and 7. The observed disagreement is 25 + 6.25 + 2.25 = 33.5, and the expected one is 312/7.
+test "on a scale from 0 to 10, step 10 ranks last" {
+  units: List<Unit> = [[[2], [10]], [[9], [10]], [[0], [2]], [[9], [9]]]
+  expect Alpha.score(:ordinal, units) == Ratio(155, 624)
+  expect Alpha.confusions(:ordinal, units) == [
+    Confusion { first: 2, second: 10, cost: Ratio(175, 312), units: [0] },
+    Confusion { first: 9, second: 10, cost: Ratio(175, 1248), units: [1] },
+    Confusion { first: 0, second: 2, cost: Ratio(21, 416), units: [2] },
+  ]
+}
+
+test "unused categories, or listing them all backwards, leave a score as it was" (
+  measure: Measure,
+  drawn: model.Units,
+) {
+  units = model.units(measure, :many, drawn)
+  expect Alpha.score(measure, renumbered(units, at => at * 97)) == Alpha.score(measure, units)
+  expect Alpha.score(measure, renumbered(units, at => 11 - at)) == Alpha.score(measure, units)
+}
+
+fn renumbered(units: [Unit], position: fn(Category) -> Category) -> List<Unit> {
+  units.map(unit => unit.map(label => label.map(at => position(at)).sorted()))
+}
+
 // Worked by hand. {1} is 2/3 from {1, 2}, which is 8/9 from {2, 3}, which is 1 from {1}. So the
 // observed disagreement is 2/3, and the expected one is (2/3 + 2 * 8/9 + 2 * 1) / 3 = 40/27.
 test "overlapping sets get partial credit" {
@@ -50,7 +75,7 @@ test "one category each is scored the same as a set or not" {
 }
 
 test "scores match the definition" (measure: Measure, drawn: model.Units) {
-  units = model.units(measure, drawn)
+  units = model.units(measure, each(model.Width.all), drawn)
   expect Alpha.score(measure, units) == model.alpha(measure, units)?.ratio()
 }
 
@@ -82,7 +107,7 @@ test "where one category is swapped for another, those that were agreed on aren'
 }
 
 test "confusions match the definition" (measure: Measure, drawn: model.Units) {
-  units = model.units(measure, drawn)
+  units = model.units(measure, each(model.Width.all), drawn)
   expect Alpha.confusions(measure, units) == model.confusions(measure, units)
 }
 
@@ -101,7 +126,7 @@ test "a submission's costs are added up over the questions, and ties keep their 
 }
 
 test "the submissions' costs add up to what alpha lost" (measure: Measure, drawn: model.Units) {
-  units = model.units(measure, drawn)
+  units = model.units(measure, each(model.Width.all), drawn)
   sources = List.filled_by(units.size, at => Size(at))
   disputes = Alpha.disputes([Coding { measure, units, sources }])
   expect disputes.map(dispute => dispute.submission).sorted()

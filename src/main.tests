@@ -54,6 +54,21 @@ test "the exit code says whether the threshold was reached" with scenarios {
   })
 }
 
+// alpha.tests works this score out by hand.
+test "a scale's order is the codebook's, whatever its steps are called" with scenarios {
+  steps: List<Str> = each("0 1 2 3 4 5 6 7 8 9 10", "k c j a e g b i d h f").words().list()
+  var rows = "submission,analyst,q\n"
+  for id, (ann, bo) in [(2, 10), (9, 10), (0, 2), (9, 9)] {
+    rows += "{id},Ann,{steps[ann]}\n{id},Bo,{steps[bo]}\n"
+  }
+
+  with_tool(() => {
+    write_file("scale.csv", "question,kind,categories\nq,ordered,{steps.join(";")}\n")
+    write_file("rows.csv", rows)
+    expect run_command("scale.csv rows.csv").stdout.contains("q: alpha is exactly 155/624.\n")
+  })
+}
+
 test "one category, or no labels at all, is undefined and isn't passed" with scenarios {
   with_tool(() => {
     for rows in ["1,Ann,a 1,Bo,a 2,Ann,a 2,Bo,a", "1,Ann, 1,Bo,", ""] {

@@ -18,10 +18,10 @@ test "a merge can lower the score, since chance then agrees more often" {
 }
 
 // Reads the drawn labels as a user's files, in which category i is called names[i].
-fn read_as(kind: Kind, drawn: model.Units, names: [Text]) -> List<Unit> {
+fn read_as(kind: Kind, units: [Unit], names: [Text]) -> List<Unit> {
   var distinct_names = List<Text>(), rows = "submission,analyst,q\n"
   for name in names { distinct_names.push_unique(name) }
-  for id, unit in model.units(kind.measure, drawn) {
+  for id, unit in units {
     for analyst, label in unit {
       rows += "{id},{analyst},{label.map(i => names[i]).join(";")}\n"
     }
@@ -34,11 +34,13 @@ fn read_as(kind: Kind, drawn: model.Units, names: [Text]) -> List<Unit> {
 test "a merge scores the same as relabelled files do" (
   kind: Kind,
   drawn: model.Units,
-  kept: model.Pick,
-  dropped: model.Pick,
+  pair: (model.Pick, model.Pick),
 ) {
-  var names: List<Text> = ["a", "b", "c", "d"]
-  predicted = score(kind.measure, read_as(kind, drawn, names), kept, dropped)
+  width = each(model.Width.all)
+  units = model.units(kind.measure, width, drawn)
+  (kept, dropped) = (width.category(pair.0), width.category(pair.1))
+  var names = List.filled_by(width.categories, at => "{at}")
+  predicted = score(kind.measure, read_as(kind, units, names), kept, dropped)
   if kind == :ordered and kept != dropped + 1 and dropped != kept + 1 {
     expect predicted == none
     return
@@ -46,5 +48,5 @@ test "a merge scores the same as relabelled files do" (
 
   names[kept] = "both"
   names[dropped] = "both"
-  expect predicted == Score.of_units(kind.measure, read_as(kind, drawn, names))
+  expect predicted == Score.of_units(kind.measure, read_as(kind, units, names))
 }

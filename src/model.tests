@@ -24,20 +24,30 @@ pub fn Exact.from_ratio(ratio: Ratio) -> Exact {
   Exact(top, bottom)
 }
 
-// Generated labels use four categories, so that they often coincide.
-pub type Pick = Int where 0 <= it <= 3
+// A question's number of categories. With few, generated labels often coincide. With many, some
+// positions have two digits.
+pub table Width | categories: Size {
+  few           | 4
+  many          | 12
+}
+
+pub type Pick = Int where 0 <= it <= 11
+pub fn Width.category(self, pick: Pick) -> Category { pick % @categories }
+
 pub data Picks { first: Pick, others: List<Pick> } where others.size <= 3
 pub type Readers = List<Picks> where 2 <= it.size <= 4
 pub type Units = List<Readers> where it.size <= 10
 
-pub fn label(measure: Measure, picks: Picks) -> Label {
-  if measure != :masi { return [picks.first] }
-  categories: List<Size> = [0, 1, 2, 3]
-  categories.filter(category => category == picks.first or picks.others.any(x => x == category))
+const categories = List.filled_by(Width.many.categories, at => Category(at))
+
+pub fn label(measure: Measure, width: Width, picks: Picks) -> Label {
+  first = width.category(picks.first)
+  if measure != :masi { return [first] }
+  categories.filter(x => x == first or picks.others.any(other => x == width.category(other)))
 }
 
-pub fn units(measure: Measure, drawn: Units) -> List<Unit> {
-  drawn.map(readers => readers.map(picks => label(measure, picks)))
+pub fn units(measure: Measure, width: Width, drawn: Units) -> List<Unit> {
+  drawn.map(readers => readers.map(picks => label(measure, width, picks)))
 }
 
 pub fn distance(measure: Measure, all: [Label], a: Label, b: Label) -> Exact {
@@ -83,7 +93,6 @@ pub fn alpha(measure: Measure, units: [Unit]) -> Exact? {
 }
 
 pub fn merged(label: Label, first: Category, second: Category) -> Label {
-  categories: List<Size> = [0, 1, 2, 3]
   categories.filter(x => x != second and (label.has(x) or (x == first and label.has(second))))
 }
 
@@ -114,8 +123,9 @@ fn mixed_up(
 pub fn confusions(measure: Measure, units: [Unit]) -> List<Confusion> {
   all = all_labels(units)
   var found = List<(Exact, Confusion)>()
-  for first in 0..4 {
-    for second in first + 1..4 {
+  used = categories.filter(category => all.any(label => label.has(category)))
+  for position, first in used {
+    for second in used[position + 1..] {
       var total = Exact(0, 1), positions = List<Size>()
       for at, unit in units {
         amount = mixed_up(measure, all, unit, first, second)
