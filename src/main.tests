@@ -54,6 +54,22 @@ test "the exit code says whether the threshold was reached" with scenarios {
   })
 }
 
+test "the report's verdicts follow the threshold, for questions and for merges" with scenarios {
+  with_tool(() => {
+    expect says("0.599", "0.599  passed\n")
+    expect says("0.599", "3 of 4 questions passed, with an alpha of at least 0.599.\n")
+    expect says("0.6", "0.599  weak\n") and says("0.827", "0.826  weak\n")
+    expect says("0.648", "0.648 (would pass)") and says("0.649", "0.648 (wouldn't pass)")
+    expect says("0.921", "0.921 (would pass)") and says("0.922", "0.921 (wouldn't pass)")
+    expect says("1", "1.000 (would pass)")
+  })
+}
+
+// Whether the example's report has these words, at this threshold.
+fn says(threshold: Str, words: Str) -> Bool {
+  run_command("codebook.csv labels.csv --threshold {threshold}").stdout.contains(words)
+}
+
 // alpha.tests works this score out by hand.
 test "a scale's order is the codebook's, whatever its steps are called" with scenarios {
   steps: List<Str> = each("0 1 2 3 4 5 6 7 8 9 10", "k c j a e g b i d h f").words().list()

@@ -8,6 +8,9 @@ import ./ratio { Ratio }
 import ./scoring { Score, Threshold }
 
 pub fn text(read: Labels, found: Analysis) -> Text {
+  // Every verdict, on a question or a merge, goes by the threshold that was asked for.
+  claim before Score.passes(_, threshold) { threshold == found.threshold }
+
   findings = found.findings.sorted_by(finding => weakness_order(finding.score))
   var sections: List<Text> = [overview(read), summary(findings, found.threshold)]
   sections.append(findings.map(finding => details(finding, found.threshold)))
@@ -57,6 +60,9 @@ fn score_text(score: Score) -> Text {
 }
 
 fn verdict(score: Score, threshold: Threshold) -> Str {
+  claim (result == "passed") == scoring.reaches(score, threshold)
+  claim (result == "not passed") == (score is not :alpha(_))
+
   if score.passes(threshold) {
     "passed"
   } else if score is :alpha(_) {
@@ -102,7 +108,13 @@ fn cost_text(cost: Ratio) -> Text {
 
 fn merge_text(if_merged: Score?, threshold: Threshold) -> Text {
   score = if_merged else return "not neighbours"
-  "{score_text(score)} ({if score.passes(threshold) { "would pass" } else { "wouldn't pass" }})"
+  "{score_text(score)} ({merge_verdict(score, threshold)})"
+}
+
+fn merge_verdict(score: Score, threshold: Threshold) -> Str {
+  claim result == if scoring.reaches(score, threshold) { "would pass" } else { "wouldn't pass" }
+
+  if score.passes(threshold) { "would pass" } else { "wouldn't pass" }
 }
 
 const ids_shown = 4

@@ -99,11 +99,14 @@ pub fn Score.of_units(measure: Measure, compared: [Unit]) -> Score {
   :alpha(Alpha.score(measure, compared) else panic("labels that differ have a score"))
 }
 
+// An undefined score never passes, and any other is judged by its exact value.
+pub spec fn reaches(score: Score, threshold: Threshold) -> Bool {
+  score is :alpha(exact)
+    and exact.numerator.value() * 1000 >= threshold.units * exact.denominator.value()
+}
+
 pub fn Score.passes(self, threshold: Threshold) -> Bool {
-  // An undefined score never passes, and any other is judged by its exact value.
-  claim result
-    == (self is :alpha(exact)
-      and exact.numerator.value() * 1000 >= threshold.units * exact.denominator.value())
+  claim result == reaches(self, threshold)
 
   self is :alpha(ratio) and ratio.rounded_down() >= threshold
 }
