@@ -51,6 +51,8 @@ pub fn Analysis.new(
 }
 
 pub fn Analysis.all_pass(self) -> Bool {
+  claim result == (every finding in @findings { scoring.reaches(finding.score, @threshold) })
+
   // The run never succeeds while a score is undefined.
   claim if result {
     every finding in @findings { finding.score is :alpha(_) }

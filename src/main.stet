@@ -35,6 +35,24 @@ fn load<T: Owned>(file: cli.File, parse: fn(Str) -> T fails sheet.Problem) -> T 
 
 // Returns whether every question passed.
 fn run(options: Options) -> Bool {
+  // What's analysed is what the files were read as, and what's reported is that analysis.
+  claim before Analysis.new(asked, labelled, threshold, top) {
+    any codebook.read(_) returned listed { identical(listed, asked) }
+      and any labels.read(_, known) returned given {
+        identical(known, asked) and given.submissions == labelled
+      }
+      and threshold == options.threshold
+      and top == options.top
+  }
+
+  claim before report.text(_, shown) { last Analysis.new returned made and identical(made, shown) }
+  claim if succeeds {
+    any Analysis.new(_, _, _, _) returned made {
+      result
+        == (every finding in made.findings { scoring.reaches(finding.score, options.threshold) })
+    }
+  }
+
   questions = load(options.codebook, text => codebook.read(text))
   read = load(options.labels, text => labels.read(text, questions))
   found = Analysis(questions, read.submissions, options.threshold, options.top)
@@ -50,6 +68,15 @@ fn report_error(exit_code: u8, message: Str) -> u8 {
 }
 
 fn main() -> u8 {
+  claim every run(_) returned passed {
+    result == if passed { 0 } else { 1 }
+  }
+
+  // A file that's refused, or a report that's lost, never looks like a verdict.
+  claim every run(_) failed problem {
+    result == if problem is :bad_input(_) { 2 } else { 3 }
+  }
+
   options = cli.read<Options>("agreement") catch e { return cli.report(e) }
   all_pass = run(options) catch failure {
     return match failure {

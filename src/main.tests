@@ -54,6 +54,26 @@ test "the exit code says whether the threshold was reached" with scenarios {
   })
 }
 
+test "the exit code is 0 only if every question passes, wherever the one that doesn't comes"
+    with scenarios {
+  // Ann's and Bo's labels on two submissions, which give an alpha of 1, of 0 and of undefined.
+  columns: List<Str> = ["aabb", "aaab", "aaaa"]
+  (p, q, r) = (each(0..3), each(0..3), each(0..3))
+  var rows = "submission,analyst,p,q,r\n"
+  for at, reading in ["1,Ann", "1,Bo", "2,Ann", "2,Bo"] {
+    rows += "{reading},{[p, q, r].map(column => columns[column][at..at + 1]).join(",")}\n"
+  }
+
+  with_tool(() => {
+    write_file(
+      "three.csv",
+      "question,kind,categories\np,unordered,a;b\nq,ordered,a;b\nr,multiple,a;b",
+    )
+    write_file("rows.csv", rows)
+    expect run_command("three.csv rows.csv").exit_code == if (p, q, r) == (0, 0, 0) { 0 } else { 1 }
+  })
+}
+
 test "the report's verdicts follow the threshold, for questions and for merges" with scenarios {
   with_tool(() => {
     expect says("0.599", "0.599  passed\n")
