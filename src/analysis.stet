@@ -41,6 +41,15 @@ pub fn Analysis.new(
       == scoring.has_variation(scoring.comparable(submissions, at))
   }
 
+  // **Blanks and renaming.** Each finding is about its own question's compared labels, and has
+  // their score by that question's measure.
+  claim every at, finding in result.findings {
+    compared = scoring.comparable(submissions, at)
+    identical(finding.question, questions[at])
+      and finding.compared == compared.size
+      and scoring.is_score_of(finding.score, questions[at].kind.measure, compared)
+  }
+
   codings = List.filled_by(
     questions.size,
     at => scoring.coding(submissions, at, questions[at].kind.measure),
@@ -63,6 +72,8 @@ pub fn Analysis.all_pass(self) -> Bool {
 
 fn examine(question: Question, coding: Coding, submissions: [Submission], top: Top) -> Finding {
   claim (result.score is :alpha(_)) == scoring.has_variation(coding.units)
+  claim identical(result.question, question) and result.compared == coding.units.size
+  claim scoring.is_score_of(result.score, coding.measure, coding.units)
 
   confusions = Alpha.confusions(coding.measure, coding.units)
   pairs = shortlist(coding.measure, confusions, top).map(confusion => ConfusedPair {

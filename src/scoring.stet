@@ -89,7 +89,22 @@ pub spec fn has_variation(compared: [[Label]]) -> Bool {
   compared.any(labels => labels.any(label => label != compared[0][0]))
 }
 
+// A score is what Python answered when it was given just these labels and this measure. If it's
+// undefined, it has the right reason.
+pub spec fn is_score_of(score: Score, measure: Measure, compared: [[Label]]) -> Bool {
+  match score {
+    :alpha(exact) => has_variation(compared)
+      and any Alpha.score(used, given) returned answer {
+        used == measure and given == compared and answer == exact
+      }
+    :no_pairs => compared.size == 0
+    :no_variation => compared.size > 0 and not has_variation(compared)
+  }
+}
+
 pub fn Score.of_units(measure: Measure, compared: [Unit]) -> Score {
+  claim is_score_of(result, measure, compared)
+
   // **One category.** Whatever Python would say, there's a score just when two labels differ.
   claim (result is :alpha(_)) == has_variation(compared)
 
