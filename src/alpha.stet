@@ -9,6 +9,11 @@ pub type Category = Size
 // The categories that one analyst gave one submission, in ascending order and without repeats.
 pub type Label = List<Category> where it.size > 0
 
+// Labels are compared as lists, so this is what makes the same categories the same label.
+pub spec fn is_ascending(label: [Category]) -> Bool {
+  every at in 1..label.size { label[at - 1] < label[at] }
+}
+
 // The labels that one submission was given. It takes two to agree or disagree.
 pub type Unit = List<Label> where it.size >= 2
 

@@ -1,5 +1,5 @@
 // Everything that the report says, before it's put into words.
-import ./alpha { Alpha, Coding, Confusion, Measure }
+import ./alpha { Alpha, Coding, Confusion, Label, Measure }
 import ./codebook { Question }
 import ./discussion { Agenda }
 import ./labels { Submission }
@@ -50,6 +50,16 @@ pub fn Analysis.new(
       and scoring.is_score_of(finding.score, questions[at].kind.measure, compared)
   }
 
+  claim every at, finding in result.findings {
+    question = questions[at]
+    has_true_merges(
+      finding.pairs,
+      question.categories,
+      question.kind.measure,
+      scoring.comparable(submissions, at),
+    )
+  }
+
   codings = List.filled_by(
     questions.size,
     at => scoring.coding(submissions, at, questions[at].kind.measure),
@@ -70,10 +80,28 @@ pub fn Analysis.all_pass(self) -> Bool {
   @findings.all(finding => finding.score.passes(@threshold))
 }
 
+// **Merging.** Each pair is shown with the score for merging the two categories that it names.
+spec fn has_true_merges(
+  pairs: [ConfusedPair],
+  names: [Text],
+  measure: Measure,
+  compared: [[Label]],
+) -> Bool {
+  every pair in pairs {
+    any first in 0..names.size {
+      any second in first + 1..names.size {
+        (pair.first, pair.second) == (names[first], names[second])
+          and merging.is_merged_score(pair.if_merged, measure, compared, first, second)
+      }
+    }
+  }
+}
+
 fn examine(question: Question, coding: Coding, submissions: [Submission], top: Top) -> Finding {
   claim (result.score is :alpha(_)) == scoring.has_variation(coding.units)
   claim identical(result.question, question) and result.compared == coding.units.size
   claim scoring.is_score_of(result.score, coding.measure, coding.units)
+  claim has_true_merges(result.pairs, question.categories, coding.measure, coding.units)
 
   confusions = Alpha.confusions(coding.measure, coding.units)
   pairs = shortlist(coding.measure, confusions, top).map(confusion => ConfusedPair {
