@@ -49,8 +49,27 @@ pub fn read(text: Str, questions: [Question]) -> Labels {
 }
 
 fn read_answer(row: Row, column: Size, question: Question) -> Label? {
+  // **Blanks.** An answer is blank just when its cell names nothing.
+  spec names = sheet.items(row.cells[column])
+  claim if succeeds { (result is none) == names.is_empty() }
+
+  // **No guessing.** A label has just the categories that were named. A cell is refused just when
+  // it has an unknown name, or several categories where the question takes one.
+  claim if succeeds and result is some(label) {
+    alpha.is_ascending(label) and every category: Category {
+      label.has(category) == names.any(name => question.category(name) == category)
+    }
+  }
+
+  claim fails
+    == (names.any(name => question.category(name) is none)
+      or (question.kind != :multiple
+        and names.any(name => question.category(name) != question.category(names[0]))))
+
   var categories = List<Category>()
   for name in sheet.items(row.cells[column]) {
+    invariant categories.all_distinct(each => each)
+
     category = question.category(name)
       else fail row.problem("\"{name}\" isn't one of the codebook's categories for {question.name}")
     categories.push_unique(category)
