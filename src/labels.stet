@@ -11,13 +11,35 @@ pub data Submission { id: Text, readings: List<Reading> }
 pub data Labels { submissions: List<Submission>, ignored_columns: List<Text> }
 
 pub fn read(text: Str, questions: [Question]) -> Labels {
+  // **Nobody is compared with themselves.**
+  claim if succeeds {
+    every submission in result.submissions {
+      submission.readings.all_distinct(reading => unicode.name_key(reading.analyst))
+    }
+  }
+
+  // **No row is dropped,** or counted twice.
+  claim if succeeds {
+    any Sheet.read(_) returned table_read {
+      result.submissions.sum(submission => submission.readings.size) == table_read.rows.size
+    }
+  }
+
   file = Sheet.read(text)
   id_at = file.column(codebook.submission_column)
   analyst_at = file.column(codebook.analyst_column)
   answers_at = questions.map(question => file.column(question.name))
 
   var submissions = Map<Text, Submission>(), lines = Map<(Text, Text), Int>()
-  for row in file.rows {
+  for done, row in file.rows {
+    invariant submissions.values().sum(submission => submission.readings.size) == done
+    invariant every id_key, gathered in submissions {
+      gathered.readings.all_distinct(reading => unicode.name_key(reading.analyst))
+        and every reading in gathered.readings {
+          lines.has((id_key, unicode.name_key(reading.analyst)))
+        }
+    }
+
     id = row.cells[id_at]
     analyst = row.cells[analyst_at]
     if id.is_empty() { fail row.problem("the submission is blank") }

@@ -51,6 +51,14 @@ table Mistake | rows: Str                  | line: Int | message: Str {
   unknown     | "S1,Ann,no,a;N/A"          | 2         | "\"N/A\" isn't one of the codebook's categories for topics"
 }
 
+test "a second row is refused however far down it is, however it's spelled, and even if it's blank" {
+  (name, answers) = (each("Zoë", " ZOË ", "Zoe\u{308}"), each("no,a", ","))
+  expect read_rows("É1,Zoë,no,a\nÉ1,Bo,no,a\nÉ2,Zoë,no,a\né1,{name},{answers}") fails Problem {
+    line: 5,
+    message: "{name.trim()} already labelled é1, on line 2",
+  }
+}
+
 test "a mistake in the labels is refused, with its line" {
   mistake = each(Mistake.all)
   expect read_rows(mistake.rows) fails Problem { line: mistake.line, message: mistake.message }
