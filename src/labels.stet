@@ -25,6 +25,19 @@ pub fn read(text: Str, questions: [Question]) -> Labels {
     }
   }
 
+  // Each row is with the others of its submission, and each answer comes from its own column.
+  claim if succeeds {
+    result.submissions.all_distinct(submission => unicode.name_key(submission.id))
+  }
+
+  claim if succeeds {
+    any Sheet.read(_) returned table_read {
+      every row in table_read.rows {
+        any submission in result.submissions { has_row(submission, row, table_read, questions) }
+      }
+    }
+  }
+
   file = Sheet.read(text)
   id_at = file.column(codebook.submission_column)
   analyst_at = file.column(codebook.analyst_column)
@@ -40,6 +53,13 @@ pub fn read(text: Str, questions: [Question]) -> Labels {
         }
     }
 
+    invariant every id_key, gathered in submissions { id_key == unicode.name_key(gathered.id) }
+    invariant every earlier in file.rows[..done] {
+      id_at < earlier.cells.size
+        and submissions.get(unicode.name_key(earlier.cells[id_at])) is some(gathered)
+        and has_row(gathered, earlier, file, questions)
+    }
+
     id = row.cells[id_at]
     analyst = row.cells[analyst_at]
     if id.is_empty() { fail row.problem("the submission is blank") }
@@ -53,8 +73,21 @@ pub fn read(text: Str, questions: [Question]) -> Labels {
 
     lines[key] = row.line
     answers = List.filled_by(questions.size, i => read_answer(row, answers_at[i], questions[i]))
+    prove every at, question in questions { file.column(question.name) == answers_at[at] }
+    prove every at, question in questions {
+      answers_at[at] < row.cells.size
+        and is_answer_in(answers[at], row.cells[answers_at[at]], question)
+    }
+
+    prove has_answers(Reading { analyst, answers }, row, file, questions)
     edit submission = submissions.get_or_insert(key.0, Submission { id, readings: [] })
+    spec had = submission
     submission.readings.push(Reading { analyst, answers })
+    prove submission.readings[had.readings.size].analyst == analyst
+    prove has_row(submission, row, file, questions)
+    prove every earlier in file.rows {
+      if has_row(had, earlier, file, questions) { has_row(submission, earlier, file, questions) }
+    }
   }
 
   var ignored_columns = List<Text>()
@@ -70,19 +103,42 @@ pub fn read(text: Str, questions: [Question]) -> Labels {
   Labels { submissions: submissions.values(), ignored_columns }
 }
 
-fn read_answer(row: Row, column: Size, question: Question) -> Label? {
-  // **Blanks.** An answer is blank just when its cell names nothing.
-  spec names = sheet.items(row.cells[column])
-  claim if succeeds { (result is none) == names.is_empty() }
-
-  // **No guessing.** A label has just the categories that were named. A cell is refused just when
-  // it has an unknown name, or several categories where the question takes one.
-  claim if succeeds and result is some(label) {
-    alpha.is_ascending(label) and every category: Category {
-      label.has(category) == names.any(name => question.category(name) == category)
+spec fn has_row(submission: Submission, row: Row, file: Sheet, questions: [Question]) -> Bool {
+  id_at = file.column(codebook.submission_column) catch _ { return false }
+  analyst_at = file.column(codebook.analyst_column) catch _ { return false }
+  row.cells.get(id_at) is some(id)
+    and unicode.name_key(id) == unicode.name_key(submission.id)
+    and any reading in submission.readings {
+      row.cells.get(analyst_at) == reading.analyst and has_answers(reading, row, file, questions)
     }
-  }
+}
 
+spec fn has_answers(reading: Reading, row: Row, file: Sheet, questions: [Question]) -> Bool {
+  opaque
+  reading.answers.size == questions.size and every at, question in questions {
+    file.column(question.name) returns column
+      and row.cells.get(column) is some(cell)
+      and is_answer_in(reading.answers[at], cell, question)
+  }
+}
+
+// **Blanks.** An answer is blank just when its cell names nothing. Otherwise it has just the
+// categories that were named.
+spec fn is_answer_in(answer: Label?, cell: Text, question: Question) -> Bool {
+  opaque
+  names = sheet.items(cell)
+  label = answer else return names.is_empty()
+  alpha.is_ascending(label) and every category: Category {
+    label.has(category) == names.any(name => question.category(name) == category)
+  }
+}
+
+fn read_answer(row: Row, column: Size, question: Question) -> Label? {
+  claim if succeeds { is_answer_in(result, row.cells[column], question) }
+
+  // **No guessing.** A cell is refused just when it has an unknown name, or several categories
+  // where the question takes one.
+  spec names = sheet.items(row.cells[column])
   claim fails
     == (names.any(name => question.category(name) is none)
       or (question.kind != :multiple

@@ -10,6 +10,10 @@ pub data Sheet { header: Row, rows: List<Row> }
 
 // Trims every cell, and leaves out the rows that have nothing in them.
 pub fn Sheet.read(text: Str) -> Sheet {
+  claim if succeeds {
+    every row in result.rows { row.cells.size == result.header.cells.size }
+  }
+
   var reader = csv.reader(text, ','), rows = List<Row>()
   while reader.next() catch e { fail Problem { line: e.line, message: "{e.kind.message()}" } } {
     cells: List<Text> = reader.row.map(cell => Text(unicode.trim(cell)))
@@ -28,6 +32,13 @@ pub fn Sheet.read(text: Str) -> Sheet {
 }
 
 pub fn Sheet.column(self, name: Str) -> Size {
+  // It's the one column with that name.
+  claim if succeeds {
+    result < @header.cells.size and every at, cell in @header.cells {
+      (unicode.name_key(cell) == unicode.name_key(name)) == (at == result)
+    }
+  }
+
   key = unicode.name_key(name)
   at = @header.cells.find_where(cell => unicode.name_key(cell) == key)
     else fail @header.problem("there's no column named \"{name}\"")
