@@ -15,8 +15,25 @@ pub type Question {
   pub readonly categories: List<Text>,
   by_key: Map<Text, Category>,
 }
+  claim is_index_of(@by_key, @categories)
 
-pub fn Question.category(self, name: Str) -> Category? { @by_key.get(unicode.name_key(name)) }
+spec fn is_index_of(by_key: Map<Text, Category>, categories: [Text]) -> Bool {
+  (every at, category in categories { by_key.get(unicode.name_key(category)) == at })
+    and every key, at in by_key {
+      at < categories.size and unicode.name_key(categories[at]) == key
+    }
+}
+
+pub fn Question.category(self, name: Str) -> Category? {
+  // A name is found just where the codebook lists it.
+  claim every at, category in @categories {
+    (result == at) == (unicode.name_key(category) == unicode.name_key(name))
+  }
+
+  claim if result is some(at) { at < @categories.size }
+
+  @by_key.get(unicode.name_key(name))
+}
 
 // The labels file has these two columns beside the questions' own.
 pub const submission_column = "submission"
@@ -46,12 +63,17 @@ pub fn read(text: Str) -> List<Question> {
 }
 
 fn read_question(row: Row, name: Str, kind_cell: Str, categories_cell: Str) -> Question {
+  // A scale's steps keep the order that they're listed in.
+  claim if succeeds { result.categories == sheet.items(categories_cell) }
+
   kind = Kind.from_name(kind_cell.lower_ascii()) else fail row.problem(
     "the kind is \"{kind_cell}\", and has to be unordered, ordered or multiple"
   )
 
   var categories = List<Text>(), by_key = Map<Text, Category>()
   for category in sheet.items(categories_cell) {
+    invariant is_index_of(by_key, categories)
+
     key = unicode.name_key(category)
     if by_key.has(key) {
       fail row.problem("the category \"{category}\" is listed twice")

@@ -68,6 +68,8 @@ fn report_error(exit_code: u8, message: Str) -> u8 {
 }
 
 fn main() -> u8 {
+  // Only a request for help, or a mistake in the options, ends without a run.
+  claim run called or cli.read failed _
   claim every run(_) returned passed {
     result == if passed { 0 } else { 1 }
   }
