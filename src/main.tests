@@ -1,5 +1,7 @@
 // These tests run the real main, and the real Python, on a simulated machine.
 import server/scenarios { CommandResult, run_command, write_file }
+import ./model { Width }
+import ./model_report { Consultation, Drawn }
 
 const example_codebook: [u8] = embed "../example/codebook.csv"
 const example_labels: [u8] = embed "../example/labels.csv"
@@ -28,6 +30,26 @@ test "the example's report" with scenarios {
   with_tool(() => {
     expect run_command("codebook.csv labels.csv")
       == CommandResult { exit_code: 1, stdout: example_report.utf8_lossy() }
+  })
+}
+
+test "the whole report matches the model's" (drawn: Drawn) with scenarios {
+  expect_model_report(drawn, each(Width.all))
+}
+
+test "the whole report matches the model's, on a busy consultation" (seed: u64) with scenarios {
+  expect_model_report(Drawn.busy(seed), each(Width.all))
+}
+
+fn expect_model_report(drawn: Drawn, width: Width) {
+  expected = Consultation(drawn, width)
+  with_tool(() => {
+    write_file("codebook.csv", expected.codebook())
+    write_file("labels.csv", expected.labels())
+    result = run_command("codebook.csv labels.csv --threshold {drawn.threshold} --top {drawn.top}")
+    lines = result.stdout.lines().map(line => line.words().list().join(" "))
+    expect lines.filter(line => not line.is_empty()) == expected.report()
+    expect result.exit_code == expected.exit_code() and result.stderr == ""
   })
 }
 

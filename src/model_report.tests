@@ -1,0 +1,253 @@
+// A generated consultation, its two files, and the report that README.md and NOTES.md call for.
+// The report is worked out from the drawn rows and the slow model. All that it takes from the
+// program is Ratio.rounded_down, which is proved.
+import random
+import ./alpha { Confusion, Label, Measure, Unit }
+import ./model { Exact, Picks, Width }
+import ./ratio { Ratio, Thousandths }
+
+pub table Kind | measure: Measure | title: Str {
+  unordered    | :nominal         | "nominal"
+  ordered      | :ordinal         | "ordinal"
+  multiple     | :masi            | "MASI"
+}
+
+// The file's rows are sorted by `place`, so a submission's can be far apart.
+pub data Reader { answers: [Picks?; 3], place: model.Pick }
+pub type Readers = List<Reader> where 1 <= it.size <= 6
+
+pub data Drawn { kinds: List<Kind>, submissions: List<Readers>, threshold: Thousandths, top: Int }
+  where 1 <= kinds.size <= 3 and submissions.size <= 8 and 0 < threshold <= 1 and 1 <= top <= 7
+
+// Generated values are mostly small, and seldom agree. This has every kind of question and as many
+// submissions as a Drawn can hold, and its analysts usually give a submission's first answers.
+pub fn Drawn.busy(seed: u64) -> Drawn {
+  var rng = random.new(seed), submissions = List<Readers>()
+  for _ in 0..8 {
+    usual = [any_picks(edit rng), any_picks(edit rng), any_picks(edit rng)]
+    var readers = List<Reader>()
+    for _ in 0..=rng.below(6) {
+      var answers: [Picks?; 3] = [none; 3]
+      for at in 0..3 {
+        answers[at] = match rng.below(8) {
+          0 => none
+          1 | 2 => any_picks(edit rng)
+          else => usual[at]
+        }
+      }
+
+      readers.push(Reader { answers, place: rng.below(12) })
+    }
+
+    submissions.push(readers)
+  }
+
+  threshold = Thousandths.units(1 + rng.below(1000))
+  Drawn { kinds: copy Kind.all, submissions, threshold, top: 1 + rng.below(7) }
+}
+
+fn any_picks(edit rng: random.Rng) -> Picks {
+  var others = List<model.Pick>()
+  for _ in 0..rng.below(4) { others.push(rng.below(12)) }
+  Picks { first: rng.below(12), others }
+}
+
+data Row { id: Text, analyst: Text, answers: List<Label?> }
+pub type Consultation { drawn: Drawn, width: Width, rows: List<Row>, ids: List<Text> }
+
+pub fn Consultation.new(drawn: Drawn, width: Width) -> Consultation {
+  var placed = List<(model.Pick, Row)>()
+  for id, readers in drawn.submissions {
+    for analyst, reader in readers {
+      answers = List.filled_by(
+        drawn.kinds.size,
+        at => reader.answers[at].map(picks => model.label(drawn.kinds[at].measure, width, picks)),
+      )
+      placed.push((reader.place, Row { id: "S{id}", analyst: "A{analyst}", answers }))
+    }
+  }
+
+  rows = placed.sorted_by(each => each.0).map(each => each.1)
+  var ids = List<Text>()
+  for row in rows { ids.push_unique(row.id) }
+  Consultation { drawn, width, rows, ids }
+}
+
+pub fn Consultation.codebook(self) -> Text {
+  categories = List.filled_by(@width.categories, at => "c{at}").join(";")
+  var file = "question,kind,categories\n"
+  for at, kind in @drawn.kinds { file += "q{at},{kind.name},{categories}\n" }
+  file
+}
+
+// Its columns, and the categories in a cell, are in the opposite order from the codebook's.
+pub fn Consultation.labels(self) -> Text {
+  names = List.filled_by(@drawn.kinds.size, at => "q{at}")
+  var file = "{names.reversed().join(",")},analyst,submission\n"
+  for row in @rows {
+    cells =
+      row.answers.map(answer => if answer is some(label) { listed(label.reversed()) } else { "" })
+    file += "{cells.reversed().join(",")},{row.analyst},{row.id}\n"
+  }
+
+  file
+}
+
+fn listed(label: [Size]) -> Text { label.map(at => "c{at}").join("; ") }
+
+fn Consultation.given(self, id: Str, question: Size) -> List<Label> {
+  @rows.filter(row => row.id == id).filter_map(row => row.answers[question])
+}
+
+// One question, with the submissions that have two labels or more for it.
+data Scored { at: Size, kind: Kind, ids: List<Text>, units: List<Unit>, alpha: Exact? }
+
+fn Consultation.scored(self, at: Size) -> Scored {
+  kind = @drawn.kinds[at]
+  ids = @ids.filter(id => @given(id, at).size >= 2)
+  units: List<Unit> = ids.map(id => @given(id, at))
+  Scored { at, kind, ids, units, alpha: model.alpha(kind.measure, units) }
+}
+
+fn Consultation.passes(self, alpha: Exact?) -> Bool {
+  alpha is some(exact) and exact.top * 1000 >= @drawn.threshold.units * exact.bottom
+}
+
+pub fn Consultation.exit_code(self) -> Int {
+  for at in 0..@drawn.kinds.size {
+    if not @passes(@scored(at).alpha) { return 1 }
+  }
+
+  0
+}
+
+// The report's lines, without the empty ones or the spaces that line up its columns.
+pub fn Consultation.report(self) -> List<Text> {
+  questions = List.filled_by(@drawn.kinds.size, at => @scored(at))
+  weakest_first = questions.sorted_by(
+    question => question.alpha.map(exact => thousandths(exact)) else Int.min_value()
+  )
+  reread = @ids.count(id => @rows.count(row => row.id == id) >= 2)
+  var lines: List<Text> = [
+    "{@ids.size.with_noun("submission", "submissions")}, with {reread} read more than once.",
+    "Question Measure Compared Alpha Result",
+  ]
+
+  for question in weakest_first {
+    verdict = if question.alpha is none {
+      "not passed"
+    } else if @passes(question.alpha) {
+      "passed"
+    } else {
+      "weak"
+    }
+
+    lines.push(
+      "q{question.at} {question.kind.title} {question.ids.size} {shown(question.alpha)} {verdict}"
+    )
+  }
+
+  passed = questions.count(question => @passes(question.alpha))
+  total = questions.size.with_noun("question", "questions")
+  lines.push("{passed} of {total} passed, with an alpha of at least {@drawn.threshold}.")
+  for question in weakest_first {
+    lines.push("q{question.at}: alpha is {in_full(question)}.")
+    lines.append(@pairs(question))
+  }
+
+  lines + @agenda(questions)
+}
+
+fn thousandths(exact: Exact) -> Int { (exact.top * 1000).floor_div(exact.bottom) }
+
+fn shown(alpha: Exact?) -> Text {
+  if alpha is some(exact) { "{Thousandths.units(thousandths(exact))}" } else { "undefined" }
+}
+
+fn in_full(question: Scored) -> Text {
+  if question.ids.is_empty() {
+    return "undefined, as no submission has labels from two analysts"
+  }
+
+  exact = question.alpha else return "undefined, as all of the labels compared are the same"
+  if exact.bottom == 1 { "exactly {exact.top}" } else { "exactly {exact.top}/{exact.bottom}" }
+}
+
+fn can_merge(question: Scored, pair: Confusion) -> Bool {
+  question.kind != :ordered or pair.second == pair.first + 1
+}
+
+fn Consultation.pairs(self, question: Scored) -> List<Text> {
+  all = model.confusions(question.kind.measure, question.units)
+  if all.is_empty() { return [] }
+  mergeable = all.filter(pair => can_merge(question, pair))
+  chosen = all.filter(
+    pair => all.first_items(@drawn.top).has(pair) or mergeable.first_items(@drawn.top).has(pair)
+  )
+  var lines: List<Text> = ["Confused pair Cost Alpha if merged Seen in"]
+  for pair in chosen {
+    var seen = pair.units.first_items(4).map(at => question.ids[at]).join(", ")
+    if pair.units.size > 4 { seen += " and {pair.units.size - 4} more" }
+    lines.push(
+      "c{pair.first} / c{pair.second} {cost(pair.cost)} {@if_merged(question, pair)} {seen}"
+    )
+  }
+
+  lines + left_out(all.size - chosen.size)
+}
+
+fn Consultation.if_merged(self, question: Scored, pair: Confusion) -> Text {
+  if not can_merge(question, pair) { return "not neighbours" }
+  relabelled: List<Unit> =
+    question.units.map(unit => unit.map(label => model.merged(label, pair.first, pair.second)))
+  alpha = model.alpha(question.kind.measure, relabelled)
+  "{shown(alpha)} ({if @passes(alpha) { "would" } else { "wouldn't" }} pass)"
+}
+
+fn Consultation.agenda(self, questions: [Scored]) -> List<Text> {
+  var items = List<(Ratio, List<Text>)>()
+  for id in @ids {
+    var total = Ratio(0, 1), points = List<Text>()
+    for question in questions {
+      labels = @given(id, question.at)
+      if labels.all(label => label == labels[0]) { continue }
+      (measure, all) = (question.kind.measure, model.all_labels(question.units))
+      share = model.disagreement(measure, all, labels).over(model.disagreement(measure, all, all))
+      total = plus(total, share.ratio())
+      views = @rows
+        .filter(row => row.id == id)
+        .filter_map(row => "{row.analyst} [{listed(try row.answers[question.at])}]")
+      points.push("q{question.at}: {views.join(", ")}")
+    }
+
+    if points.is_empty() { continue }
+    points.insert(0, "{id} (cost {cost(total)})")
+    items.push((total, points))
+  }
+
+  if items.is_empty() { return ["There are no disagreements to discuss."] }
+  items.sort_with((a, b) => is_more(a.0, b.0))
+  var lines: List<Text> = ["Submissions to discuss together, costliest first:"]
+  for item in items.first_items(@drawn.top) { lines.extend(item.1) }
+  lines + left_out(items.size - @drawn.top)
+}
+
+// A sum over several questions is too large for an Exact.
+fn plus(a: Ratio, b: Ratio) -> Ratio {
+  Ratio {
+    numerator: a.numerator.mul(b.denominator).add(b.numerator.mul(a.denominator)),
+    denominator: a.denominator.mul(b.denominator),
+  }
+}
+
+fn is_more(a: Ratio, b: Ratio) -> Bool {
+  a.numerator.mul(b.denominator).compare(b.numerator.mul(a.denominator)) > 0
+}
+
+fn cost(amount: Ratio) -> Text {
+  if is_more(Ratio(1, 1000), amount) { "<0.001" } else { "{amount.rounded_down()}" }
+}
+
+fn left_out(count: Int) -> List<Text> {
+  if count > 0 { ["... and {count} more, which a higher --top shows."] } else { [] }
+}
