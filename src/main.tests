@@ -174,6 +174,22 @@ test "an unscored column is named, without its escape codes" with scenarios {
   })
 }
 
+test "no name from the files can put an escape code or a false line in the report" with scenarios {
+  (odd, shown) = ("\x1b[2J\nx", "\u{fffd}[2J\u{fffd}x")
+  with_tool(() => {
+    expect report_with_suffix(odd) == report_with_suffix(shown)
+    expect report_with_suffix(odd).contains("    q{shown}: Ann{shown} [a{shown}], Bo [b]\n")
+  })
+}
+
+// A report in which a question, a category, a submission and an analyst all have this suffix.
+fn report_with_suffix(suffix: Str) -> Text {
+  write_file("book.csv", "question,kind,categories\n\"q#\",unordered,\"a#;b\"".replace("#", suffix))
+  rows = "submission,analyst,\"q#\"\n\"1#\",\"Ann#\",\"a#\"\n\"1#\",Bo,b\n"
+  write_file("rows.csv", rows.replace("#", suffix))
+  run_command("book.csv rows.csv").stdout
+}
+
 test "a damaged file is scored or refused, and never causes a panic" (
   position: u16,
   new_byte: u8?,

@@ -4,6 +4,19 @@ test "a spreadsheet's byte-order mark, quotes, padding and empty rows are handle
   expect sheet.rows == [Row { line: 4, cells: ["Lee, A", "7"] }]
 }
 
+test "a quoted cell can hold a line break, and later rows keep their own line numbers" {
+  expect Sheet.read("a,b\n1,\"x\ny\"\n,2\n3,").rows == [
+    Row { line: 2, cells: ["1", "x\ny"] },
+    Row { line: 4, cells: ["", "2"] },
+    Row { line: 5, cells: ["3", ""] },
+  ]
+}
+
+test "a stray quote or line ending is refused, and doesn't swallow the rows after it" {
+  row = each("1,5\" nail", "1,\"so\" he said", "1,\"he said", "1,x\r2,y")
+  expect Sheet.read("a,b\n{row}\n3,z\n") fails Problem { line: 2, .. }
+}
+
 expect Sheet.read(" \n") fails Problem { line: 1, message: "the file is empty" }
 expect Sheet.read("a,b\n1,2\n\"3,4\n") fails Problem { line: 3, .. }
 
