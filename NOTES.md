@@ -5,6 +5,7 @@
 - **How does the command know that labels are ordered?** Labels alone can't show an order, so a codebook gives each question's kind and categories, and the kind picks the measure.
 - **Is there a least number of submissions to read twice?** The spec gives none, so a question can pass on just two. The report shows the number beside each score.
 - **Does "everyone" take in submissions that only one analyst labelled?** Here it doesn't, since alpha leaves those out. If the labels that can be compared are all the same, the score is undefined, whatever the others are.
+- **Should a cell that spans lines be refused?** It's accepted, since a spreadsheet saves a long note that way. But in a file that's typed by hand, a quote that opens one note and another that ends a later one make the rows between them part of the first note, and their labels aren't read. Any other stray quote is refused.
 
 ## Rules that must always hold
 1. A blank label never counts as agreement or disagreement.
@@ -17,7 +18,7 @@
 ## Other rules that a user would notice
 - Scores and costs are shown rounded down to three places, so 0.7996 shows as 0.799 and can't look like a pass. Other tools may differ in the last digit. Each score's exact fraction is shown too.
 - A threshold is above 0, at most 1, and has at most three decimal places.
-- Names of columns, categories, analysts and submissions are matched without regard to case or the spaces around them. So "Ann" and "ann" are one analyst.
+- Names of columns, categories, analysts and submissions are matched without regard to case or the spaces around them. So "Ann" and "ann" are one analyst. Spaces inside a name count, so a doubled one makes another analyst.
 - A cell with only spaces or semicolons is blank. A category repeated in a cell counts once. Empty rows are skipped.
 - A row with no submission, no analyst or the wrong number of cells is refused. Only the first mistake in the files is reported, with its line.
 - A column of labels that isn't in the codebook isn't scored, and the report names it.
