@@ -167,6 +167,18 @@ test "a file that can't be used is named, and nothing is scored" with scenarios 
   })
 }
 
+test "two ditto marks can't hide a disagreement, or a question" with scenarios {
+  message = "the quote that opens column 4 runs on into another row"
+  with_tool(() => {
+    rows = "1,Ann,a, 1,Bo,a, 2,Ann,b, 2,Bo,b,late 3,Ann,a,\" 3,Bo,b,\""
+    write_file("ditto.csv", "submission,analyst,q,notes\n{rows.replace(" ", "\n")}")
+    expect run_command("one.csv ditto.csv") == refusal("ditto.csv, line 6: {message}")
+
+    write_file("book.csv", "question,kind,categories,notes\np,ordered,a,\"\nq,ordered,a,\"\n")
+    expect run_command("book.csv labels.csv") == refusal("book.csv, line 2: {message}")
+  })
+}
+
 test "an unscored column is named, without its escape codes" with scenarios {
   with_tool(() => {
     write_file("more.csv", "submission,analyst,q,\x1b[2Jnotes\n")
