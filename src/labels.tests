@@ -63,3 +63,73 @@ test "a mistake in the labels is refused, with its line" {
   mistake = each(Mistake.all)
   expect read_rows(mistake.rows) fails Problem { line: mistake.line, message: mistake.message }
 }
+
+// A file's columns, and one more for notes, which can go anywhere among them.
+const columns: List<Text> = ["submission", "analyst", "support", "topics"]
+type NotesAt = Int where 0 <= it <= 4
+
+fn with_note(cells: [Text], at: NotesAt, note: Str) -> Text {
+  var all = copy cells
+  all.insert(at, note)
+  "{all.join(",")}\n"
+}
+
+fn submissions_in(text: Str) -> List<Submission>? {
+  found = read_file(text) catch _ { return none }
+  found.submissions
+}
+
+table Answers | support: Str | topics: Str {
+  both        | "yes"        | "a; c"
+  first       | "no"         | ""
+  second      | ""           | "b"
+  blank       | ""           | ""
+  misspelled  | "yse"        | ""
+}
+
+table Note | typed: Str {
+  ditto    | "\""
+  unopened | "late\""
+  unclosed | "\"late, unsure"
+  quoted   | "\"late, unsure\""
+  empty    | ""
+}
+
+data TypedRow { analyst: Analyst, answers: Answers, note: Note }
+type Analyst = ann | bo
+
+test "whatever quotes are typed in the notes, each line is read as a row, or the file is refused" (
+  rows: List<TypedRow>,
+) {
+  at = each(0..=4)
+  var plain = with_note(columns, at, "notes")
+  for analyst in Analyst.all {
+    plain += with_note(["first", analyst.name, "no", "a"], at, "")
+  }
+
+  var noted = copy plain
+  for id, row in rows {
+    cells: List<Text> = ["{id}", row.analyst.name, row.answers.support, row.answers.topics]
+    plain += with_note(cells, at, "")
+    noted += with_note(cells, at, row.note.typed)
+  }
+
+  if submissions_in(noted) is some(found) { expect submissions_in(plain) == found }
+}
+
+table Prose | text: Str {
+  greeting  | "Dear Commission,"
+  list      | "Rents, bonds, repairs, pets, damp, and notice periods all came up."
+  speech    | "Ann said \"\"yes\"\", but Bo said no"
+  name      | "Bo"
+  gap       | ""
+}
+
+test "a note that a spreadsheet saved over several lines changes nothing" (lines: List<Prose>) {
+  at = each(0..=4)
+  note = "\"{lines.map(line => line.text).join(each("\n", "\r\n"))}\""
+  file = with_note(columns, at, "notes")
+    + with_note(["S1", "Ann", "yes", "a"], at, note)
+    + with_note(["S1", "Bo", "no", ""], at, note)
+  expect read_file(file).submissions == read_rows("S1,Ann,yes,a\nS1,Bo,no,").submissions
+}
