@@ -5,7 +5,7 @@
 - **How does the command know that labels are ordered?** Labels alone can't show an order, so a codebook gives each question's kind and categories, and the kind picks the measure.
 - **Is there a least number of submissions to read twice?** The spec gives none, so a question can pass on just two. The report shows the number beside each score.
 - **Does "everyone" take in submissions that only one analyst labelled?** Here it doesn't, since alpha leaves those out. If the labels that can be compared are all the same, the score is undefined, whatever the others are.
-- **Should a cell that spans lines be refused?** It's accepted, since a spreadsheet saves a long note that way. But in a file that's typed by hand, a quote that opens one note and another that ends a later one make the rows between them part of the first note, and their labels aren't read. Any other stray quote is refused.
+- **Should every cell that spans lines be refused?** A spreadsheet saves a long note that way, but two stray quotes, such as ditto marks, also make the rows between them one cell. So such a cell is refused only if it reads like rows: one of its lines has a category, an analyst who has another row, or in the codebook a kind, just where its commas would put one. A real note that happens to do that has to be reworded, and a row with none of those inside the quotes can still be lost. Refusing them all would be certain, but users would have to take long notes out first.
 
 ## Rules that must always hold
 1. A blank label never counts as agreement or disagreement.

@@ -44,6 +44,7 @@ pub fn read(text: Str) -> List<Question> {
   name_at = book.column("question")
   kind_at = book.column("kind")
   categories_at = book.column("categories")
+  book.refuse_hidden_rows((column, value) => column == kind_at and read_kind(value) is not none)
   if book.rows.is_empty() { fail book.header.problem("there are no questions") }
 
   var questions = List<Question>(), keys = Set<Text>()
@@ -62,11 +63,13 @@ pub fn read(text: Str) -> List<Question> {
   questions
 }
 
+fn read_kind(cell: Str) -> Kind? { Kind.from_name(cell.lower_ascii()) }
+
 fn read_question(row: Row, name: Str, kind_cell: Str, categories_cell: Str) -> Question {
   // A scale's steps keep the order that they're listed in.
   claim if succeeds { result.categories == sheet.items(categories_cell) }
 
-  kind = Kind.from_name(kind_cell.lower_ascii()) else fail row.problem(
+  kind = read_kind(kind_cell) else fail row.problem(
     "the kind is \"{kind_cell}\", and has to be unordered, ordered or multiple"
   )
 

@@ -42,6 +42,7 @@ pub fn read(text: Str, questions: [Question]) -> Labels {
   id_at = file.column(codebook.submission_column)
   analyst_at = file.column(codebook.analyst_column)
   answers_at = questions.map(question => file.column(question.name))
+  refuse_hidden_rows(file, analyst_at, answers_at, questions)
 
   var submissions = Map<Text, Submission>(), lines = Map<(Text, Text), Int>()
   for done, row in file.rows {
@@ -101,6 +102,16 @@ pub fn read(text: Str, questions: [Question]) -> Labels {
   }
 
   Labels { submissions: submissions.values(), ignored_columns }
+}
+
+// A row that's inside quotes gives itself away by a label, or by an analyst who has other rows.
+fn refuse_hidden_rows(file: Sheet, analyst_at: Size, answers_at: [Size], questions: [Question]) {
+  analysts = Set.of(file.rows.map(row => unicode.name_key(row.cells[analyst_at])))
+  file.refuse_hidden_rows((column, value) => if answers_at.find(column) is some(at) {
+    sheet.items(value).any(name => questions[at].category(name) is not none)
+  } else {
+    column == analyst_at and not value.is_empty() and analysts.has(unicode.name_key(value))
+  })
 }
 
 spec fn has_row(submission: Submission, row: Row, file: Sheet, questions: [Question]) -> Bool {

@@ -133,3 +133,12 @@ test "a note that a spreadsheet saved over several lines changes nothing" (lines
     + with_note(["S1", "Bo", "no", ""], at, note)
   expect read_file(file).submissions == read_rows("S1,Ann,yes,a\nS1,Bo,no,").submissions
 }
+
+test "a hidden row is refused even if it's its analyst's only one, or the quote opens in the header" {
+  (heading, note, line) = each(("notes", "\"", 2), ("\"notes", "", 1))
+  file = "submission,analyst,support,topics,{heading}\nS1,Ann,no,,{note}\nS1,Bo,,b,\"\n"
+  expect read_file(file) fails Problem {
+    line,
+    message: "the quote that opens column 5 runs on into another row",
+  }
+}

@@ -6,7 +6,10 @@ import unicode
 pub data Problem { line: Int, message: Text }
 
 pub data Row { line: Int, cells: List<Text> }
-pub data Sheet { header: Row, rows: List<Row> }
+pub data Sheet { header: Row, rows: List<Row>, long_cells: List<LongCell> }
+
+// A quoted cell that spans lines, before it's trimmed. `line` is where its row starts.
+pub data LongCell { line: Int, column: Size, text: Text }
 
 // Trims every cell, and leaves out the rows that have nothing in them.
 pub fn Sheet.read(text: Str) -> Sheet {
@@ -14,10 +17,16 @@ pub fn Sheet.read(text: Str) -> Sheet {
     every row in result.rows { row.cells.size == result.header.cells.size }
   }
 
-  var reader = csv.reader(text, ','), rows = List<Row>()
+  var reader = csv.reader(text, ','), rows = List<Row>(), long_cells = List<LongCell>()
   while reader.next() catch e { fail Problem { line: e.line, message: "{e.kind.message()}" } } {
     cells: List<Text> = reader.row.map(cell => Text(unicode.trim(cell)))
-    if cells.any(cell => not cell.is_empty()) { rows.push(Row { line: reader.line, cells }) }
+    if cells.all(cell => cell.is_empty()) { continue }
+    rows.push(Row { line: reader.line, cells })
+    for column, cell in reader.row {
+      if cell.has('\n') {
+        long_cells.push(LongCell { line: reader.line, column, text: cell })
+      }
+    }
   }
 
   if rows.is_empty() { fail Problem { line: 1, message: "the file is empty" } }
@@ -28,7 +37,38 @@ pub fn Sheet.read(text: Str) -> Sheet {
     )
   }
 
-  Sheet { header, rows }
+  Sheet { header, rows, long_cells }
+}
+
+// Two stray quotes, such as ditto marks, make the rows between them one cell, and that's valid CSV.
+// Such a cell differs from a long note in having values just where its commas would put them.
+// `belongs_in` says whether a value is one that a column is known to hold.
+pub fn Sheet.refuse_hidden_rows(self, belongs_in: fn(Size, Str) -> Bool) {
+  for cell in @long_cells {
+    if cell.hidden_cells(@header.cells.size).any(((column, value)) => belongs_in(column, value)) {
+      fail Problem {
+        line: cell.line,
+        message: "the quote that opens column {cell.column + 1} runs on into another row",
+      }
+    }
+  }
+}
+
+// The values that this cell would give to other columns, if each of its lines were in its own row.
+fn LongCell.hidden_cells(self, width: Size) -> List<(Size, Str)> {
+  var hidden = List<(Size, Str)>()
+  lines = @text.split('\n').list()
+  for at, line in lines {
+    // The first row's earlier cells, and the last row's later ones, are outside the quotes.
+    earlier = if at == 0 { 0 } else { @column }
+    later = if at == lines.size - 1 { 0 } else { width - 1 - @column }
+    values = line.split(',').map(value => unicode.trim(value))
+    if values.size <= earlier + later { continue }
+    for column in 0..earlier { hidden.push((column, values[column])) }
+    for back in 1..=later { hidden.push((width - back, values[values.size - back])) }
+  }
+
+  hidden
 }
 
 pub fn Sheet.column(self, name: Str) -> Size {
