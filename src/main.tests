@@ -179,6 +179,19 @@ test "two ditto marks can't hide a disagreement, or a question" with scenarios {
   })
 }
 
+test "a doubled space or an invisible mark doesn't make a new analyst or submission"
+    with scenarios {
+  with_tool(() => {
+    write_file("twice.csv", "submission,analyst,q\n1,Ann Lee,a\n1,Ann  Lee,a\n")
+    expect run_command("one.csv twice.csv")
+      == refusal("twice.csv, line 3: Ann  Lee already labelled 1, on line 2")
+
+    // A byte-order mark ends up here when one file is added to the end of another.
+    result = run_rows("1,Ann,a 1,Bo,a 2,Ann,b 2,Bo,b 3,Ann,a \u{feff}3,Bo,b")
+    expect result.exit_code == 1 and result.stdout.contains("q: alpha is exactly 4/9.\n")
+  })
+}
+
 test "an unscored column is named, without its escape codes" with scenarios {
   with_tool(() => {
     write_file("more.csv", "submission,analyst,q,\x1b[2Jnotes\n")
