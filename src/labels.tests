@@ -1,3 +1,4 @@
+import random
 import ./sheet { Problem }
 
 fn read_file(text: Str) -> Labels {
@@ -141,4 +142,41 @@ test "a hidden row is refused even if it's its analyst's only one, or the quote 
     line,
     message: "the quote that opens column 5 runs on into another row",
   }
+}
+
+// What typing, or pasting from a document or a web page, can leave in a name without it showing.
+const spaces: List<Text> = [" ", "  ", "\u{a0}", "\t", " \u{200b} ", "\u{202f}", "\u{3000}"]
+const marks: List<Text> = ["", "\u{200b}", "\u{feff}", "\u{ad}", "\u{200e}", "\u{2060}", "\u{200d}"]
+
+// Writes each _ as some space, and may put a mark after any character.
+fn disguised(text: Str, seed: u64) -> Text {
+  var rng = random.new(seed), typed = ""
+  for char in text.chars {
+    typed += if char == '_' { spaces[rng.below(spaces.size)] } else { "{char}" }
+    typed += marks[rng.below(marks.size)]
+  }
+
+  typed
+}
+
+// Reads both files, and returns each submission's answers, or the line that was refused.
+fn outcome(book: Str, rows: Str) -> Text {
+  found = read(rows, codebook.read(book)) catch e { return "line {e.line}" }
+  answers = found.submissions.map(each => each.readings.map(reading => reading.answers[0] else []))
+  "{answers}, and {found.ignored_columns.size} ignored"
+}
+
+table Lookalike | rows: Str                                 | outcome: Str {
+  gathered      | "S_1,Zoe\u{308}_Lee,a_b,\nS_1,Bo,c;a_b,\nS1,Bo,c," | "[[[0], [0, 1]], [[1]]], and 0 ignored"
+  blank         | "S_1,Ann,,\n,,,\nS_1,Bo,_;,_"             | "[[[], []]], and 0 ignored"
+  read_again    | "S_1,Zoe\u{308}_Lee,c,\nS_1,_Zoë_Lee_,c," | "line 3"
+  no_id         | "_,Ann,c,"                                | "line 2"
+  no_analyst    | "S_1,_,c,"                                | "line 2"
+}
+
+test "files that look the same are read the same" (seeds: (u64, u64)) {
+  file = each(Lookalike.all)
+  book = disguised("question,kind,categories\nmain_topic,multiple,a_b;_;c\n", seeds.0)
+  rows = disguised("submission,analyst,main_topic,\n{file.rows}", seeds.1)
+  expect outcome(book, rows) == file.outcome
 }
