@@ -18,8 +18,8 @@
 ## Other rules that a user would notice
 - Scores and costs are shown rounded down to three places, so 0.7996 shows as 0.799 and can't look like a pass. Other tools may differ in the last digit. Each score's exact fraction is shown too.
 - A threshold is above 0, at most 1, and has at most three decimal places.
-- Names of columns, categories, analysts and submissions are matched without regard to case or the spaces around them. So "Ann" and "ann" are one analyst. Spaces inside a name count, so a doubled one makes another analyst.
-- A cell with only spaces or semicolons is blank. A category repeated in a cell counts once. Empty rows are skipped.
+- Names of columns, categories, analysts and submissions are matched without regard to case, invisible marks, the spaces around them, or the kind and number of spaces between their words. So "Ann Lee" and "ann  lee" are one analyst, but "AnnLee" is another.
+- A cell with only spaces, invisible marks or semicolons is blank. A category repeated in a cell counts once. Empty rows are skipped.
 - A row with no submission, no analyst or the wrong number of cells is refused. Only the first mistake in the files is reported, with its line.
 - A column of labels that isn't in the codebook isn't scored, and the report names it.
 - If everyone gives the same set of categories to a multiple question, its score is undefined too.

@@ -1,7 +1,7 @@
 // The questions that analysts answer about each submission, and the categories they choose from.
-import unicode
 import ./alpha { Category, Measure }
 import ./sheet { Row, Sheet }
+import ./spelling
 
 pub table Kind | measure: Measure | measure_name: Str {
   unordered    | :nominal         | "nominal"
@@ -18,21 +18,19 @@ pub type Question {
   claim is_index_of(@by_key, @categories)
 
 spec fn is_index_of(by_key: Map<Text, Category>, categories: [Text]) -> Bool {
-  (every at, category in categories { by_key.get(unicode.name_key(category)) == at })
-    and every key, at in by_key {
-      at < categories.size and unicode.name_key(categories[at]) == key
-    }
+  (every at, category in categories { by_key.get(spelling.key(category)) == at })
+    and every key, at in by_key { at < categories.size and spelling.key(categories[at]) == key }
 }
 
 pub fn Question.category(self, name: Str) -> Category? {
   // A name is found just where the codebook lists it.
   claim every at, category in @categories {
-    (result == at) == (unicode.name_key(category) == unicode.name_key(name))
+    (result == at) == (spelling.key(category) == spelling.key(name))
   }
 
   claim if result is some(at) { at < @categories.size }
 
-  @by_key.get(unicode.name_key(name))
+  @by_key.get(spelling.key(name))
 }
 
 // The labels file has these two columns beside the questions' own.
@@ -50,7 +48,7 @@ pub fn read(text: Str) -> List<Question> {
   var questions = List<Question>(), keys = Set<Text>()
   for row in book.rows {
     name = row.cells[name_at]
-    key = unicode.name_key(name)
+    key = spelling.key(name)
     if name.is_empty() { fail row.problem("the question has no name") }
     if key == submission_column or key == analyst_column {
       fail row.problem("a question can't be named \"{name}\"")
@@ -63,7 +61,7 @@ pub fn read(text: Str) -> List<Question> {
   questions
 }
 
-fn read_kind(cell: Str) -> Kind? { Kind.from_name(cell.lower_ascii()) }
+fn read_kind(cell: Str) -> Kind? { Kind.from_name(spelling.key(cell)) }
 
 fn read_question(row: Row, name: Str, kind_cell: Str, categories_cell: Str) -> Question {
   // A scale's steps keep the order that they're listed in.
@@ -77,7 +75,7 @@ fn read_question(row: Row, name: Str, kind_cell: Str, categories_cell: Str) -> Q
   for category in sheet.items(categories_cell) {
     invariant is_index_of(by_key, categories)
 
-    key = unicode.name_key(category)
+    key = spelling.key(category)
     if by_key.has(key) {
       fail row.problem("the category \"{category}\" is listed twice")
     }

@@ -1,9 +1,9 @@
 // The analysts' labels: a row for each time that someone read a submission, and a column for each
 // question.
-import unicode
 import ./alpha { Category, Label }
 import ./codebook { Question }
 import ./sheet { Row, Sheet }
+import ./spelling
 
 // One analyst's answers, in the codebook's order. A blank is none.
 pub data Reading { analyst: Text, answers: List<Label?> }
@@ -14,7 +14,7 @@ pub fn read(text: Str, questions: [Question]) -> Labels {
   // **Nobody is compared with themselves.**
   claim if succeeds {
     every submission in result.submissions {
-      submission.readings.all_distinct(reading => unicode.name_key(reading.analyst))
+      submission.readings.all_distinct(reading => spelling.key(reading.analyst))
     }
   }
 
@@ -27,7 +27,7 @@ pub fn read(text: Str, questions: [Question]) -> Labels {
 
   // Each row is with the others of its submission, and each answer comes from its own column.
   claim if succeeds {
-    result.submissions.all_distinct(submission => unicode.name_key(submission.id))
+    result.submissions.all_distinct(submission => spelling.key(submission.id))
   }
 
   claim if succeeds {
@@ -48,16 +48,16 @@ pub fn read(text: Str, questions: [Question]) -> Labels {
   for done, row in file.rows {
     invariant submissions.values().sum(submission => submission.readings.size) == done
     invariant every id_key, gathered in submissions {
-      gathered.readings.all_distinct(reading => unicode.name_key(reading.analyst))
+      gathered.readings.all_distinct(reading => spelling.key(reading.analyst))
         and every reading in gathered.readings {
-          lines.has((id_key, unicode.name_key(reading.analyst)))
+          lines.has((id_key, spelling.key(reading.analyst)))
         }
     }
 
-    invariant every id_key, gathered in submissions { id_key == unicode.name_key(gathered.id) }
+    invariant every id_key, gathered in submissions { id_key == spelling.key(gathered.id) }
     invariant every earlier in file.rows[..done] {
       id_at < earlier.cells.size
-        and submissions.get(unicode.name_key(earlier.cells[id_at])) is some(gathered)
+        and submissions.get(spelling.key(earlier.cells[id_at])) is some(gathered)
         and has_row(gathered, earlier, file, questions)
     }
 
@@ -67,19 +67,14 @@ pub fn read(text: Str, questions: [Question]) -> Labels {
     if analyst.is_empty() { fail row.problem("the analyst is blank") }
 
     // A second row would have the analyst agreeing with themselves.
-    key = (unicode.name_key(id), unicode.name_key(analyst))
+    key = (spelling.key(id), spelling.key(analyst))
     if lines.get(key) is some(line) {
       fail row.problem("{analyst} already labelled {id}, on line {line}")
     }
 
     lines[key] = row.line
-    answers = List.filled_by(questions.size, i => read_answer(row, answers_at[i], questions[i]))
+    answers = read_answers(row, answers_at, questions)
     prove every at, question in questions { file.column(question.name) == answers_at[at] }
-    prove every at, question in questions {
-      answers_at[at] < row.cells.size
-        and is_answer_in(answers[at], row.cells[answers_at[at]], question)
-    }
-
     prove has_answers(Reading { analyst, answers }, row, file, questions)
     edit submission = submissions.get_or_insert(key.0, Submission { id, readings: [] })
     spec had = submission
@@ -106,11 +101,11 @@ pub fn read(text: Str, questions: [Question]) -> Labels {
 
 // A row that's inside quotes gives itself away by a label, or by an analyst who has other rows.
 fn refuse_hidden_rows(file: Sheet, analyst_at: Size, answers_at: [Size], questions: [Question]) {
-  analysts = Set.of(file.rows.map(row => unicode.name_key(row.cells[analyst_at])))
+  analysts = Set.of(file.rows.map(row => spelling.key(row.cells[analyst_at])))
   file.refuse_hidden_rows((column, value) => if answers_at.find(column) is some(at) {
     sheet.items(value).any(name => questions[at].category(name) is not none)
   } else {
-    column == analyst_at and not value.is_empty() and analysts.has(unicode.name_key(value))
+    column == analyst_at and not value.is_empty() and analysts.has(spelling.key(value))
   })
 }
 
@@ -118,7 +113,7 @@ spec fn has_row(submission: Submission, row: Row, file: Sheet, questions: [Quest
   id_at = file.column(codebook.submission_column) catch _ { return false }
   analyst_at = file.column(codebook.analyst_column) catch _ { return false }
   row.cells.get(id_at) is some(id)
-    and unicode.name_key(id) == unicode.name_key(submission.id)
+    and spelling.key(id) == spelling.key(submission.id)
     and any reading in submission.readings {
       row.cells.get(analyst_at) == reading.analyst and has_answers(reading, row, file, questions)
     }
@@ -142,6 +137,17 @@ spec fn is_answer_in(answer: Label?, cell: Text, question: Question) -> Bool {
   alpha.is_ascending(label) and every category: Category {
     label.has(category) == names.any(name => question.category(name) == category)
   }
+}
+
+fn read_answers(row: Row, answers_at: [Size], questions: [Question]) -> List<Label?> {
+  claim if succeeds {
+    result.size == questions.size and every at, question in questions {
+      answers_at[at] < row.cells.size
+        and is_answer_in(result[at], row.cells[answers_at[at]], question)
+    }
+  }
+
+  List.filled_by(questions.size, at => read_answer(row, answers_at[at], questions[at]))
 }
 
 fn read_answer(row: Row, column: Size, question: Question) -> Label? {

@@ -1,6 +1,6 @@
 // A CSV file with a header row, as a spreadsheet saves it.
 import csv
-import unicode
+import ./spelling
 
 // What's wrong with a file. Each one stops the run, since a score on misread labels would mislead.
 pub data Problem { line: Int, message: Text }
@@ -19,7 +19,7 @@ pub fn Sheet.read(text: Str) -> Sheet {
 
   var reader = csv.reader(text, ','), rows = List<Row>(), long_cells = List<LongCell>()
   while reader.next() catch e { fail Problem { line: e.line, message: "{e.kind.message()}" } } {
-    cells: List<Text> = reader.row.map(cell => Text(unicode.trim(cell)))
+    cells: List<Text> = reader.row.map(cell => Text(spelling.trim(cell)))
     if cells.all(cell => cell.is_empty()) { continue }
     rows.push(Row { line: reader.line, cells })
     for column, cell in reader.row {
@@ -62,7 +62,7 @@ fn LongCell.hidden_cells(self, width: Size) -> List<(Size, Str)> {
     // The first row's earlier cells, and the last row's later ones, are outside the quotes.
     earlier = if at == 0 { 0 } else { @column }
     later = if at == lines.size - 1 { 0 } else { width - 1 - @column }
-    values = line.split(',').map(value => unicode.trim(value))
+    values = line.split(',').map(value => spelling.trim(value))
     if values.size <= earlier + later { continue }
     for column in 0..earlier { hidden.push((column, values[column])) }
     for back in 1..=later { hidden.push((width - back, values[values.size - back])) }
@@ -75,14 +75,14 @@ pub fn Sheet.column(self, name: Str) -> Size {
   // It's the one column with that name.
   claim if succeeds {
     result < @header.cells.size and every at, cell in @header.cells {
-      (unicode.name_key(cell) == unicode.name_key(name)) == (at == result)
+      (spelling.key(cell) == spelling.key(name)) == (at == result)
     }
   }
 
-  key = unicode.name_key(name)
-  at = @header.cells.find_where(cell => unicode.name_key(cell) == key)
+  key = spelling.key(name)
+  at = @header.cells.find_where(cell => spelling.key(cell) == key)
     else fail @header.problem("there's no column named \"{name}\"")
-  if @header.cells[at + 1..].any(cell => unicode.name_key(cell) == key) {
+  if @header.cells[at + 1..].any(cell => spelling.key(cell) == key) {
     fail @header.problem("two columns are named \"{name}\"")
   }
 
@@ -93,5 +93,5 @@ pub fn Row.problem(self, take message: Text) -> Problem { Problem { line: @line,
 
 // The items in a cell such as "housing; tenancy". A blank cell has none.
 pub fn items(cell: Str) -> List<Str> {
-  cell.split(';').map(item => unicode.trim(item)).filter(item => not item.is_empty())
+  cell.split(';').map(item => spelling.trim(item)).filter(item => not item.is_empty())
 }

@@ -1,0 +1,18 @@
+// Text that's typed or pasted picks up spaces and marks that nobody can see. They never count.
+import unicode
+
+// Names are the same if they have the same key. It ignores case, invisible marks, and the kind and
+// number of spaces between words.
+pub fn key(name: Str) -> Text {
+  var visible = ""
+  for char in name.chars {
+    if not unicode.is_default_ignorable(char) { visible.push_char(char) }
+  }
+
+  unicode.name_key(unicode.words(visible).join(" "))
+}
+
+// What looks blank is trimmed to nothing.
+pub fn trim(text: Str) -> Str {
+  unicode.trim_where(text, char => char.is_space() or unicode.is_default_ignorable(char))
+}
