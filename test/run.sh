@@ -33,3 +33,10 @@ if [ -w /dev/full ]; then
   "$PROGRAM" codebook.csv "$example/labels.csv" > /dev/full 2> err || code=$?
   test "$code" = 3
 fi
+
+# The same goes for a pipe that nobody is reading any more.
+mkfifo pipe
+exec 3<> pipe 4> pipe 3<&-
+code=0
+"$PROGRAM" codebook.csv "$example/labels.csv" >&4 2> err || code=$?
+test "$code" = 3 || { echo "a closed pipe: expected exit code 3, but got $code"; exit 1; }
