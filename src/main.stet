@@ -56,7 +56,7 @@ fn run(options: Options) -> Bool {
   questions = load(options.codebook, text => codebook.read(text))
   read = load(options.labels, text => labels.read(text, questions))
   found = Analysis(questions, read.submissions, options.threshold, options.top)
-  io.with_stdout(print => print(report.text(read, found))) catch e {
+  io.write_stdout(report.text(read, found)) catch e {
     fail Failure.output_lost("the report is incomplete: {e.text()}")
   }
 
