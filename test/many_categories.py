@@ -1,0 +1,28 @@
+#!/usr/bin/env python3
+"""Runs the built program on 5,000 submissions that use 10,000 categories, for each kind of question.
+
+Each takes a second or so, unless something visits every pair of categories.
+"""
+import os
+import subprocess
+
+CATEGORIES = range(10_000)
+
+# Each of the n categories is given once, and each submission has two neighbours. On a scale, the
+# observed disagreement is then 1, the expected one is n(n + 1) / 6, and alpha is 1 - 6 / 100,010,000.
+# With no order, every pair of labels is equally far apart, and alpha is 0.
+SCORES = {"unordered": "0", "multiple": "0", "ordered": "50004997/50005000"}
+
+with open("labels.csv", "w") as labels:
+    print("submission,analyst,q", file=labels)
+    for category in CATEGORIES:
+        print(category // 2, category % 2, category, sep=",", file=labels)
+
+for kind, score in SCORES.items():
+    with open("codebook.csv", "w") as codebook:
+        print("question,kind,categories", file=codebook)
+        print("q", kind, ";".join(map(str, CATEGORIES)), sep=",", file=codebook)
+
+    command = [os.environ["PROGRAM"], "codebook.csv", "labels.csv"]
+    run = subprocess.run(command, capture_output=True, text=True, timeout=60)
+    assert f"q: alpha is exactly {score}.\n" in run.stdout, (kind, run)
