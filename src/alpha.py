@@ -40,8 +40,10 @@ class Ordinal:
         return (self.ranks[a] - self.ranks[b]) ** 2
 
     def total_distance(self):
-        pairs = combinations(self.counts, 2)
-        return sum(self.counts[a] * self.counts[b] * self.distance(a, b) for a, b in pairs)
+        # Over all pairs of n numbers, the squared gaps add up to n * (sum of squares) - (sum) ** 2.
+        total = sum(count * self.ranks[label] for label, count in self.counts.items())
+        squares = sum(count * self.ranks[label] ** 2 for label, count in self.counts.items())
+        return self.counts.total() * squares - total**2
 
 
 class Masi:
