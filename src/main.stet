@@ -35,6 +35,19 @@ fn load<T: Owned>(file: cli.File, parse: fn(Str) -> T fails sheet.Problem) -> T 
 
 // Returns whether every question passed.
 fn run(options: Options) -> Bool {
+  // Each file is read whole, from where the command line said.
+  claim before codebook.read(text) {
+    any io.read_text(path, _) returned contents {
+      path == options.codebook.path() and contents == text
+    }
+  }
+
+  claim before labels.read(text, _) {
+    any io.read_text(path, _) returned contents {
+      path == options.labels.path() and contents == text
+    }
+  }
+
   // What's analysed is what the files were read as, and what's reported is that analysis.
   claim before Analysis.new(asked, labelled, threshold, top) {
     any codebook.read(_) returned listed { identical(listed, asked) }
@@ -51,6 +64,11 @@ fn run(options: Options) -> Bool {
       result
         == (every finding in made.findings { scoring.reaches(finding.score, options.threshold) })
     }
+  }
+
+  // There's no verdict unless the whole report was written.
+  claim if succeeds {
+    any report.text(_, _) returned words { io.printed() == words.bytes }
   }
 
   questions = load(options.codebook, text => codebook.read(text))
@@ -70,6 +88,11 @@ fn report_error(exit_code: u8, message: Str) -> u8 {
 fn main() -> u8 {
   // Only a request for help, or a mistake in the options, ends without a run.
   claim run called or cli.read failed _
+  claim before run(given) {
+    last cli.read<Options> returned asked and identical(asked, given)
+  }
+
+  claim run called or any cli.report(_) returned code { result == code }
   claim every run(_) returned passed {
     result == if passed { 0 } else { 1 }
   }
