@@ -38,6 +38,17 @@ pub const submission_column = "submission"
 pub const analyst_column = "analyst"
 
 pub fn read(text: Str) -> List<Question> {
+  // A question that was left out, or a codebook with none, would let a run pass without it.
+  claim before Sheet.read(source) { source == text }
+  claim if succeeds { Sheet.refuse_hidden_rows returned _ }
+  claim if succeeds {
+    result.size > 0
+      and any Sheet.read(_) returned table_read {
+        result.size == table_read.rows.size
+          and every at, question in result { is_in_row(question, table_read.rows[at], table_read) }
+      }
+  }
+
   book = Sheet.read(text)
   name_at = book.column("question")
   kind_at = book.column("kind")
@@ -46,7 +57,10 @@ pub fn read(text: Str) -> List<Question> {
   if book.rows.is_empty() { fail book.header.problem("there are no questions") }
 
   var questions = List<Question>(), keys = Set<Text>()
-  for row in book.rows {
+  for done, row in book.rows {
+    invariant questions.size == done
+    invariant every at, question in questions { is_in_row(question, book.rows[at], book) }
+
     name = row.cells[name_at]
     key = spelling.key(name)
     if name.is_empty() { fail row.problem("the question has no name") }
@@ -55,15 +69,33 @@ pub fn read(text: Str) -> List<Question> {
     }
 
     if not keys.add(key) { fail row.problem("the question \"{name}\" is listed twice") }
-    questions.push(read_question(row, name, row.cells[kind_at], row.cells[categories_at]))
+    question = read_question(row, name, row.cells[kind_at], row.cells[categories_at])
+    prove is_in_row(question, row, book)
+    questions.push(question)
   }
 
   questions
 }
 
+spec fn is_in_row(question: Question, row: Row, book: Sheet) -> Bool {
+  opaque
+  cell_in(book, row, "question") == question.name
+    and cell_in(book, row, "kind") is some(kind)
+    and read_kind(kind) == question.kind
+    and cell_in(book, row, "categories") is some(categories)
+    and sheet.items(categories) == question.categories
+}
+
+spec fn cell_in(book: Sheet, row: Row, column: Str) -> Text? {
+  at = book.column(column) catch _ { return none }
+  row.cells.get(at)
+}
+
 fn read_kind(cell: Str) -> Kind? { Kind.from_name(spelling.key(cell)) }
 
 fn read_question(row: Row, name: Str, kind_cell: Str, categories_cell: Str) -> Question {
+  claim if succeeds { result.name == name and read_kind(kind_cell) == result.kind }
+
   // A scale's steps keep the order that they're listed in.
   claim if succeeds { result.categories == sheet.items(categories_cell) }
 

@@ -18,7 +18,14 @@ pub fn read(text: Str, questions: [Question]) -> Labels {
     }
   }
 
+  // Nor does a second row get in under some other name.
+  claim if succeeds {
+    every Sheet.read(_) returned table_read { has_no_repeats(table_read) }
+  }
+
   // **No row is dropped,** or counted twice.
+  claim before Sheet.read(source) { source == text }
+  claim if succeeds { Sheet.refuse_hidden_rows returned _ }
   claim if succeeds {
     any Sheet.read(_) returned table_read {
       result.submissions.sum(submission => submission.readings.size) == table_read.rows.size
@@ -52,6 +59,15 @@ pub fn read(text: Str, questions: [Question]) -> Labels {
         and every reading in gathered.readings {
           lines.has((id_key, spelling.key(reading.analyst)))
         }
+    }
+
+    invariant file.rows[..done].all_distinct(
+      each => (key_at(each, id_at), key_at(each, analyst_at))
+    )
+    invariant every earlier in file.rows[..done] {
+      key_at(earlier, id_at) is some(id_key)
+        and key_at(earlier, analyst_at) is some(analyst_key)
+        and lines.has((id_key, analyst_key))
     }
 
     invariant every id_key, gathered in submissions { id_key == spelling.key(gathered.id) }
@@ -107,6 +123,16 @@ fn refuse_hidden_rows(file: Sheet, analyst_at: Size, answers_at: [Size], questio
   } else {
     column == analyst_at and not value.is_empty() and analysts.has(spelling.key(value))
   })
+}
+
+spec fn has_no_repeats(file: Sheet) -> Bool {
+  id_at = file.column(codebook.submission_column) catch _ { return false }
+  analyst_at = file.column(codebook.analyst_column) catch _ { return false }
+  file.rows.all_distinct(row => (key_at(row, id_at), key_at(row, analyst_at)))
+}
+
+spec fn key_at(row: Row, column: Size) -> Text? {
+  row.cells.get(column).map(cell => spelling.key(cell))
 }
 
 spec fn has_row(submission: Submission, row: Row, file: Sheet, questions: [Question]) -> Bool {
