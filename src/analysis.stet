@@ -87,12 +87,19 @@ spec fn has_true_merges(
   measure: Measure,
   compared: [[Label]],
 ) -> Bool {
-  every pair in pairs {
-    any first in 0..names.size {
-      any second in first + 1..names.size {
-        (pair.first, pair.second) == (names[first], names[second])
-          and merging.is_merged_score(pair.if_merged, measure, compared, first, second)
-      }
+  every pair in pairs { is_true_merge(pair, names, measure, compared) }
+}
+
+spec fn is_true_merge(
+  pair: ConfusedPair,
+  names: [Text],
+  measure: Measure,
+  compared: [[Label]],
+) -> Bool {
+  any first in 0..names.size {
+    any second in first + 1..names.size {
+      (pair.first, pair.second) == (names[first], names[second])
+        and merging.is_merged_score(pair.if_merged, measure, compared, first, second)
     }
   }
 }
@@ -104,16 +111,27 @@ fn examine(question: Question, coding: Coding, submissions: [Submission], top: T
   claim has_true_merges(result.pairs, question.categories, coding.measure, coding.units)
 
   confusions = Alpha.confusions(coding.measure, coding.units)
-  pairs = shortlist(coding.measure, confusions, top).map(confusion => ConfusedPair {
+  pairs = shortlist(coding.measure, confusions, top)
+    .map(confusion => confused_pair(confusion, question, coding, submissions))
+  score = Score.of_units(coding.measure, coding.units)
+  Finding { question, compared: coding.units.size, score, pairs, pair_count: confusions.size }
+}
+
+fn confused_pair(
+  confusion: Confusion,
+  question: Question,
+  coding: Coding,
+  submissions: [Submission],
+) -> ConfusedPair {
+  claim is_true_merge(result, question.categories, coding.measure, coding.units)
+
+  ConfusedPair {
     first: question.categories[confusion.first],
     second: question.categories[confusion.second],
     cost: confusion.cost,
     if_merged: merging.score(coding.measure, coding.units, confusion.first, confusion.second),
     submissions: confusion.units.map(unit => submissions[coding.sources[unit]].id),
-  })
-
-  score = Score.of_units(coding.measure, coding.units)
-  Finding { question, compared: coding.units.size, score, pairs, pair_count: confusions.size }
+  }
 }
 
 // The costliest pairs, and the costliest that can be merged. On a scale, far misses cost the most,
