@@ -69,9 +69,7 @@ pub fn read(text: Str) -> List<Question> {
     }
 
     if not keys.add(key) { fail row.problem("the question \"{name}\" is listed twice") }
-    question = read_question(row, name, row.cells[kind_at], row.cells[categories_at])
-    prove is_in_row(question, row, book)
-    questions.push(question)
+    questions.push(read_question(row, name, row.cells[kind_at], row.cells[categories_at]))
   }
 
   questions
