@@ -6,6 +6,7 @@
 - **Is there a least number of submissions to read twice?** The spec gives none, so a question can pass on just two. The report shows the number beside each score.
 - **Does "everyone" take in submissions that only one analyst labelled?** Here it doesn't, since alpha leaves those out. If the labels that can be compared are all the same, the score is undefined, whatever the others are.
 - **Should every cell that spans lines be refused?** A spreadsheet saves a long note that way, but two stray quotes, such as ditto marks, also make the rows between them one cell. So such a cell is refused only if it reads like rows: one of its lines has a category, an analyst who has another row, or in the codebook a kind, just where its commas would put one. A real note that happens to do that has to be reworded, and a row with none of those inside the quotes can still be lost. Refusing them all would be certain, but users would have to take long notes out first.
+- **Can two submissions' ids differ only in case, or one id be written with and without leading zeros?** Here "aB" and "Ab" are one submission, and "003" and "3" are two. So ids from a system where case matters could be compared by mistake, and if a spreadsheet strips the zeros from one analyst's rows, those aren't compared. Neither gets a warning. The alternative is to refuse a file that has such a pair.
 
 ## Rules that must always hold
 1. A blank label never counts as agreement or disagreement.
