@@ -192,6 +192,65 @@ test "a doubled space or an invisible mark doesn't make a new analyst or submiss
   })
 }
 
+test "an id that lost its leading zeros is refused, with both spellings and their lines"
+    with scenarios {
+  with_tool(() => {
+    rows = "001,Ann,oppose\n001,Bob,oppose\n002,Ann,support\n002,Bob,support\n"
+    expect run_stances("{rows}003,Ann,oppose\n3,Bob,support\n") == refusal(
+      "labels.csv, line 7: the submission 3 differs only in leading zeros from 003, on line 6"
+    )
+    expect run_stances("7,Ann,oppose\n{agreed} 007 ,Ann,\n") == refusal(
+      "labels.csv, line 7: the submission 007 differs only in leading zeros from 7, on line 2"
+    )
+    expect run_stances("00,Ann,oppose\n{agreed}0,Bob,support\n") == refusal(
+      "labels.csv, line 7: the submission 0 differs only in leading zeros from 00, on line 2"
+    )
+  })
+}
+
+test "zeros that are used consistently, or that follow a letter, are kept as typed" with scenarios {
+  rows = """
+    010,Ann,oppose
+    010,Bob,oppose
+    100,Ann,support
+    100,Bob,support
+    001,Ann,oppose
+    001,Bob,support
+    S03,Ann,support
+    s03,Bob,support
+    S3,Ann,oppose
+
+    """
+  stdout = """
+    5 submissions, with 4 read more than once.
+
+    Question  Measure  Compared  Alpha  Result
+    stance    nominal         4  0.533  weak
+    0 of 1 question passed, with an alpha of at least 0.800.
+
+    stance: alpha is exactly 8/15.
+      Confused pair      Cost  Alpha if merged            Seen in
+      oppose / support  0.466  undefined (wouldn't pass)  001
+
+    Submissions to discuss together, costliest first:
+      001 (cost 0.466)
+        stance: Ann [oppose], Bob [support]
+
+    """
+  with_tool(() => {
+    expect run_stances(rows) == CommandResult { exit_code: 1, stdout }
+  })
+}
+
+// Two submissions that are enough for a question to pass.
+const agreed = "S1,Ann,oppose\nS1,Bob,oppose\nS2,Ann,support\nS2,Bob,support\n"
+
+fn run_stances(rows: Str) -> CommandResult {
+  write_file("codebook.csv", "question,kind,categories\nstance,unordered,oppose; support\n")
+  write_file("labels.csv", "submission,analyst,stance\n{rows}")
+  run_command("codebook.csv labels.csv")
+}
+
 test "an unscored column is named, without its escape codes" with scenarios {
   with_tool(() => {
     write_file("more.csv", "submission,analyst,q,\x1b[2Jnotes\n")
