@@ -2,6 +2,7 @@
 // question.
 import ./alpha { Category, Label }
 import ./codebook { Question }
+import ./numbering
 import ./sheet { Row, Sheet }
 import ./spelling
 
@@ -21,6 +22,11 @@ pub fn read(text: Str, questions: [Question]) -> Labels {
   // Nor does a second row get in under some other name.
   claim if succeeds {
     every Sheet.read(_) returned table_read { has_no_repeats(table_read) }
+  }
+
+  // **Leading zeros.** No number is written in two ways, which would split its submission.
+  claim if succeeds {
+    every Sheet.read(_) returned table_read { has_no_lost_zeros(table_read) }
   }
 
   // **No row is dropped,** or counted twice.
@@ -129,6 +135,19 @@ spec fn has_no_repeats(file: Sheet) -> Bool {
   id_at = file.column(codebook.submission_column) catch _ { return false }
   analyst_at = file.column(codebook.analyst_column) catch _ { return false }
   file.rows.all_distinct(row => (key_at(row, id_at), key_at(row, analyst_at)))
+}
+
+spec fn has_no_lost_zeros(file: Sheet) -> Bool {
+  id_at = file.column(codebook.submission_column) catch _ { return false }
+  every a in file.rows {
+    every b in file.rows { not lost_zeros_between(a, b, id_at) }
+  }
+}
+
+spec fn lost_zeros_between(a: Row, b: Row, id_at: Size) -> Bool {
+  key_at(a, id_at) is some(a_key)
+    and key_at(b, id_at) is some(b_key)
+    and numbering.differ_in_zeros(a_key.bytes, b_key.bytes)
 }
 
 spec fn key_at(row: Row, column: Size) -> Text? {

@@ -180,3 +180,62 @@ test "files that look the same are read the same" (seeds: (u64, u64)) {
   rows = disguised("submission,analyst,main_topic,\n{file.rows}", seeds.1)
   expect outcome(book, rows) == file.outcome
 }
+
+// Ids, with # where zeros may be added. No two of these are the same number.
+table IdForm  | pattern: Str  | is_number: Bool {
+  zero        | "#0"          | true
+  three       | "#3"          | true
+  thirty      | "#30"         | true
+  every_digit | "#9876543210" | true
+  huge        | "#1000000000000000000000000000000000000000000000000001" | true
+  next_huge   | "#1000000000000000000000000000000000000000000000000002" | true
+  prefixed    | "S#3"         | false
+  suffixed    | "#3a"         | false
+  signed      | "+#3"         | false
+  decimal     | "#3.0"        | false
+  spaced      | "#3 0"        | false
+  arabic      | "#٣"          | false
+}
+
+data IdRow { form: IdForm, zeros: Zeros, is_blank: Bool }
+type Zeros = Int where 0 <= it <= 2
+
+fn IdRow.id(self) -> Text { @form.pattern.replace("#", "0".repeat(@zeros)) }
+
+// An id's first row is always the same analyst's, so two spellings can have one analyst or two.
+fn expect_zeros_checked(rows: [IdRow], seed: u64) {
+  var text = ""
+  for at, row in rows {
+    analyst = rows[..at].count(earlier => earlier.id() == row.id())
+    text += "_{row.id()}_,{analyst},{if row.is_blank { "," } else { "yes,a" }}\n"
+  }
+
+  typed = disguised(text, seed)
+  for at, row in rows {
+    first = rows.find_where(other => other.form == row.form) else panic("it's one of the rows")
+    if row.form.is_number and rows[first].zeros != row.zeros {
+      message = "the submission {row.id()} differs only in leading zeros from {rows[first].id()}, on line {first + 2}"
+      expect read_rows(typed) fails Problem { line: at + 2, message }
+      return
+    }
+  }
+
+  ids = Set.of(rows.map(row => row.id())).keys()
+  expect read_rows(text.replace("_", " ")).submissions.map(submission => submission.id) == ids
+  expect read_rows(typed).submissions.size == ids.size
+}
+
+test "a file is refused just when it writes a number in two ways" (rows: List<IdRow>, seed: u64) {
+  expect_zeros_checked(rows, seed)
+}
+
+test "any two ids are refused just when they're one number written in two ways" {
+  first = IdRow { form: each(IdForm.all), zeros: each(0..=2), is_blank: false }
+  second = IdRow { form: each(IdForm.all), zeros: each(0..=2), is_blank: true }
+  expect_zeros_checked([first, first, second, second], 0)
+}
+
+test "lost zeros are refused in their turn, among a file's other mistakes" {
+  expect read_rows("03,Ann,no,a\n4,Ann,yse,a\n3,Bo,no,a") fails Problem { line: 3, .. }
+  expect read_rows("03,Ann,no,a\n3,Bo,no,a\n4,Ann,yse,a") fails Problem { line: 3, .. }
+}
