@@ -6,7 +6,7 @@
 - **Is there a least number of submissions to read twice?** The spec gives none, so a question can pass on just two. The report shows the number beside each score.
 - **Does "everyone" take in submissions that only one analyst labelled?** Here it doesn't, since alpha leaves those out. If the labels that can be compared are all the same, the score is undefined, whatever the others are.
 - **Should every cell that spans lines be refused?** A spreadsheet saves a long note that way, but two stray quotes, such as ditto marks, also make the rows between them one cell. So such a cell is refused only if it reads like rows: one of its lines has a category, an analyst who has another row, or in the codebook a kind, just where its commas would put one. A real note that happens to do that has to be reworded, and a row with none of those inside the quotes can still be lost. Refusing them all would be certain, but users would have to take long notes out first.
-- **Can two submissions' ids differ only in case, or one id be written with and without leading zeros?** Here "aB" and "Ab" are one submission, and "003" and "3" are two. So ids from a system where case matters could be compared by mistake, and if a spreadsheet strips the zeros from one analyst's rows, those aren't compared. Neither gets a warning. The alternative is to refuse a file that has such a pair.
+- **Can two submissions' ids differ only in case?** Here "aB" and "Ab" are one submission, so ids from a system where case matters could be compared by mistake.
 
 ## Rules that must always hold
 1. A blank label never counts as agreement or disagreement.
@@ -15,11 +15,13 @@
 4. A score is Krippendorff's alpha, exactly, by the measure that suits the question. Rounding never passes or fails a question.
 5. The score shown for a merge is the one we'd get by relabelling the submissions and running the command again.
 6. No label is dropped or guessed at, and nobody is compared with themselves. A file that would need that is refused.
+7. A file with two all-digit ids that differ only in leading zeros never gets a report.
 
 ## Other rules that a user would notice
 - Scores and costs are shown rounded down to three places, so 0.7996 shows as 0.799 and can't look like a pass. Other tools may differ in the last digit. Each score's exact fraction is shown too.
 - A threshold is above 0, at most 1, and has at most three decimal places.
 - Names of columns, categories, analysts and submissions are matched without regard to case, invisible marks, the spaces around them, or the kind and number of spaces between their words. So "Ann Lee" and "ann  lee" are one analyst, but "AnnLee" is another.
+- The rule on leading zeros covers ids of any length that have only the digits 0 to 9, including 0 and 00, whoever the analysts are and even if their labels are blank. The refusal has both spellings, without their spaces or invisible marks, and the line where each first appears. It's only for submissions, so analysts or categories named 03 and 3 are two.
 - A cell with only spaces, invisible marks or semicolons is blank. A category repeated in a cell counts once. Empty rows are skipped.
 - A row with no submission, no analyst or the wrong number of cells is refused. Only the first mistake in the files is reported, with its line.
 - A column of labels that isn't in the codebook isn't scored, and the report names it.

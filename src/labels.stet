@@ -2,7 +2,7 @@
 // question.
 import ./alpha { Category, Label }
 import ./codebook { Question }
-import ./numbering
+import ./numbering { Numbering }
 import ./sheet { Row, Sheet }
 import ./spelling
 
@@ -57,7 +57,7 @@ pub fn read(text: Str, questions: [Question]) -> Labels {
   answers_at = questions.map(question => file.column(question.name))
   refuse_hidden_rows(file, analyst_at, answers_at, questions)
 
-  var submissions = Map<Text, Submission>(), lines = Map<(Text, Text), Int>()
+  var submissions = Map<Text, Submission>(), lines = Map<(Text, Text), Int>(), numbers = Numbering()
   for done, row in file.rows {
     invariant submissions.values().sum(submission => submission.readings.size) == done
     invariant every id_key, gathered in submissions {
@@ -83,6 +83,14 @@ pub fn read(text: Str, questions: [Question]) -> Labels {
         and has_row(gathered, earlier, file, questions)
     }
 
+    invariant every earlier in file.rows[..done] {
+      key_at(earlier, id_at) is some(id_key) and numbers.has_seen(id_key)
+    }
+
+    invariant every a in file.rows[..done] {
+      every b in file.rows[..done] { not lost_zeros_between(a, b, id_at) }
+    }
+
     id = row.cells[id_at]
     analyst = row.cells[analyst_at]
     if id.is_empty() { fail row.problem("the submission is blank") }
@@ -95,6 +103,7 @@ pub fn read(text: Str, questions: [Question]) -> Labels {
     }
 
     lines[key] = row.line
+    numbers.add(key.0, row)
     answers = read_answers(row, answers_at, questions)
     prove every at, question in questions { file.column(question.name) == answers_at[at] }
     prove has_answers(Reading { analyst, answers }, row, file, questions)
