@@ -239,3 +239,51 @@ test "lost zeros are refused in their turn, among a file's other mistakes" {
   expect read_rows("03,Ann,no,a\n4,Ann,yse,a\n3,Bo,no,a") fails Problem { line: 3, .. }
   expect read_rows("03,Ann,no,a\n3,Bo,no,a\n4,Ann,yse,a") fails Problem { line: 3, .. }
 }
+
+// Uses the two names as questions, categories, submissions and analysts, and expects two of each.
+fn expect_told_apart(first: Str, second: Str) {
+  (a, b, both) = (quoted(first), quoted(second), quoted("{first};{second}"))
+  questions = codebook.read("question,kind,categories\n{a},multiple,{both}\n{b},multiple,{both}")
+  file = "submission,analyst,{a},{b}\n{a},{a},{a},{b}\n{a},{b},{b},{both}\n{b},{a},,{a}"
+  expect read(file, questions).submissions == [
+    Submission {
+      id: first,
+      readings: [
+        Reading { analyst: first, answers: [[0], [1]] },
+        Reading { analyst: second, answers: [[1], [0, 1]] },
+      ],
+    },
+    Submission { id: second, readings: [Reading { analyst: first, answers: [none, [0]] }] },
+  ]
+}
+
+fn quoted(cell: Str) -> Text { "\"{cell.replace("\"", "\"\"")}\"" }
+
+test "names that a reader can tell apart stay apart, in every part of both files" {
+  (first, second) = each(
+    ("1.11", "11.1"),
+    ("1.1", "1.10"),
+    ("1", "1.0"),
+    ("1e3", "1000"),
+    ("S03", "S3"),
+    ("1 11", "11 1"),
+    ("Ann Lee", "Lee Ann"),
+    ("Māori", "Maori"),
+    ("m²", "m2"),
+    ("3", "３"),
+    ("Rent", "Rents"),
+    ("The Trust", "Trust"),
+    ("Lee (2)", "Lee"),
+    ("Lee.pdf", "Lee.doc"),
+  )
+  expect_told_apart(first, second)
+}
+
+test "one more character makes another name, in every part of both files" {
+  char = Char(u8(each(33..=126)))
+
+  // A semicolon can't be part of a category.
+  if char != ';' {
+    expect_told_apart("a11", each("{char}a11", "a{char}11", "a1{char}1", "a11{char}"))
+  }
+}

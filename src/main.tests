@@ -242,6 +242,26 @@ test "zeros that are used consistently, or that follow a letter, are kept as typ
   })
 }
 
+test "ids that a reader can tell apart aren't compared" with scenarios {
+  with_tool(() => {
+    expect run_stances("{agreed}1.11,Ann,oppose\n11.1,Bob,support\n")
+      == CommandResult { exit_code: 0, stdout: two_of_four_compared }
+  })
+}
+
+const two_of_four_compared = """
+  4 submissions, with 2 read more than once.
+
+  Question  Measure  Compared  Alpha  Result
+  stance    nominal         2  1.000  passed
+  1 of 1 question passed, with an alpha of at least 0.800.
+
+  stance: alpha is exactly 1.
+
+  There are no disagreements to discuss.
+
+  """
+
 // Two submissions that are enough for a question to pass.
 const agreed = "S1,Ann,oppose\nS1,Bob,oppose\nS2,Ann,support\nS2,Bob,support\n"
 

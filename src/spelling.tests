@@ -8,3 +8,38 @@ expect key("007") != key("7")
 test "a name has an empty key just when it's trimmed to nothing" (name: Text) {
   expect key(name).is_empty() == trim(name).is_empty()
 }
+
+// Unicode's form of a text for comparing it without regard to case.
+fn caseless(text: Str) -> Text { unicode.nfd(unicode.fold_full(unicode.nfd(text))) }
+
+// The name can be read back from its key, so no name that looks different can have that key.
+// It mustn't have invisible marks or spare spaces.
+fn expect_kept(name: Str) {
+  expect caseless(key(name)) == caseless(name)
+  expect trim(name) == name
+}
+
+fn is_visible(char: Char) -> Bool {
+  not char.is_space() and not unicode.is_default_ignorable(char)
+}
+
+test "every visible character counts, wherever it is in a name" {
+  for code in 0..=0x10ffff {
+    char = Char.of(code) else continue
+    if is_visible(char) and unicode.is_printable(char) {
+      expect_kept("{char}1{char}{char}1 {char} a{char}")
+    }
+  }
+}
+
+test "the order of characters and words counts, and so does each repeat" {
+  var name = ""
+  for _ in 0..5 { name += each("0", "1", "a", ".", "-", " ") }
+  expect_kept(name.words().list().join(" "))
+}
+
+test "a key keeps all that a reader can see" (typed: List<Text>) {
+  words: List<Text> =
+    typed.map(text => text.chars.filter(char => is_visible(char)).map(char => "{char}").join(""))
+  expect_kept(words.filter(word => not word.is_empty()).join(" "))
+}
