@@ -287,3 +287,9 @@ test "one more character makes another name, in every part of both files" {
     expect_told_apart("a11", each("{char}a11", "a{char}11", "a1{char}1", "a11{char}"))
   }
 }
+
+test "long names that differ in one place stay apart, in every part of both files" {
+  half = "committee{each("", " ", "\n")}".repeat(each(5, 5_000))
+  pattern = each("#{half}{half}.", "{half}#{half}.", "{half}{half}#")
+  expect_told_apart(pattern.replace("#", "1"), pattern.replace("#", "2"))
+}

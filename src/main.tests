@@ -249,6 +249,23 @@ test "ids that a reader can tell apart aren't compared" with scenarios {
   })
 }
 
+test "long titles that differ only at the end aren't compared" with scenarios {
+  title = "Auckland District Law Society property committee"
+  with_tool(() => {
+    expect run_stances("{agreed}{title} part 1,Ann,oppose\n{title} part 2,Bob,support\n")
+      == CommandResult { exit_code: 0, stdout: two_of_four_compared }
+  })
+}
+
+test "the report shows all of a long name" with scenarios {
+  suffix = "-committee".repeat(100)
+  with_tool(() => {
+    // Only the widths of the tables' columns change.
+    expect report_with_suffix(suffix).words().list()
+      == report_with_suffix("~").replace("~", suffix).words().list()
+  })
+}
+
 const two_of_four_compared = """
   4 submissions, with 2 read more than once.
 

@@ -43,3 +43,7 @@ test "a key keeps all that a reader can see" (typed: List<Text>) {
     typed.map(text => text.chars.filter(char => is_visible(char)).map(char => "{char}").join(""))
   expect_kept(words.filter(word => not word.is_empty()).join(" "))
 }
+
+test "all of a long name counts, whether it has one word or many" {
+  expect_kept(List.filled_by(30_000, at => "Pā{at}").join(each("", " ")))
+}
