@@ -27,3 +27,12 @@ test "a mistake in the codebook is refused, with its line" {
   mistake = each(Mistake.all)
   expect read_rows(mistake.rows) fails Problem { line: mistake.line, message: mistake.message }
 }
+
+test "a question that's hidden inside quotes is refused, whatever its kind" {
+  name = each(Kind.all).name
+  kind = each("{name}", " {name.upper_ascii()} ", "\u{200b}{name}")
+  expect read("question,kind,categories,notes\np,ordered,a,\"\nq,{kind},a; b,\"\n") fails Problem {
+    line: 2,
+    message: "the quote that opens column 4 runs on into another row",
+  }
+}

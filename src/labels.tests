@@ -67,9 +67,8 @@ test "a mistake in the labels is refused, with its line" {
 
 // A file's columns, and one more for notes, which can go anywhere among them.
 const columns: List<Text> = ["submission", "analyst", "support", "topics"]
-type NotesAt = Int where 0 <= it <= 4
 
-fn with_note(cells: [Text], at: NotesAt, note: Str) -> Text {
+fn with_note(cells: [Text], at: Size, note: Str) -> Text {
   var all = copy cells
   all.insert(at, note)
   "{all.join(",")}\n"
@@ -157,6 +156,78 @@ fn disguised(text: Str, seed: u64) -> Text {
   }
 
   typed
+}
+
+// The questions have no category in common, so a label only counts in its own column.
+const three_kinds =
+  "question,kind,categories\np,unordered,p 0;p 1;p 2\nq,ordered,q 0;q 1;q 2\nr,multiple,r 0;r 1;r 2"
+
+type RowCount = Int where 0 <= it <= 30
+type Choice = Int where 0 <= it <= 2
+type Item = category(Choice) | capitals(Choice) | unknown | empty
+
+// A cell that names at least one category, among any other items.
+data TypedLabel { before: List<Item>, category: Choice, is_in_capitals: Bool, after: List<Item> }
+
+fn TypedLabel.cell(self, question: Str) -> Text {
+  known: Item = if @is_in_capitals { :capitals(@category) } else { :category(@category) }
+  items: List<Text> = (@before + [known] + @after).map(item => match item {
+    :category(at) => "{question}_{at}"
+    :capitals(at) => "_{question.upper_ascii()}_{at}_"
+    :unknown => "N/A"
+    :empty => ""
+  })
+
+  items.join(";")
+}
+
+// Each row has a new analyst, and all but one are blank, so only that label gives them away.
+test "a row that's hidden inside quotes is refused if it has a label" (
+  label: TypedLabel,
+  rows_above: RowCount,
+  rows_below: RowCount,
+  seed: u64,
+) {
+  header: List<Text> = ["p", "submission", "r", "analyst", "q"]
+  (column, at) = (each(0, 2, 4), each(0..=5))
+  var rng = random.new(seed), hidden = ""
+
+  // The quotes have to open before the label, and close after it.
+  labelled = max(rows_above, if column < at { 1 } else { 0 })
+  last = labelled + max(rows_below, if column < at { 0 } else { 1 })
+  for row in 0..=last {
+    var cells: List<Text> = ["", "S{row}", "", "A{row}", ""]
+    if row == labelled { cells[column] = disguised(label.cell(header[column]), seed) }
+    var note = Text(if rng.below(2) == 0 { "" } else { "late, unsure" })
+    if row == 0 { note = "\"{note}" }
+    if row == last { note += "\"" }
+    hidden += with_note(cells, at, note) + "\n".repeat(rng.below(2))
+  }
+
+  // There are real notes that span lines too.
+  file = with_note(header, at, "notes")
+    + with_note(["", "first", "", "Ann", ""], at, "\"Dear\nCommission\"")
+    + hidden
+    + with_note(["", "last", "", "Ann", ""], at, "\"Yours\nsincerely\"")
+  expect read(file.replace("\n", each("\n", "\r\n")), codebook.read(three_kinds)) fails Problem {
+    line: 4,
+    message: "the quote that opens column {at + 1} runs on into another row",
+  }
+}
+
+test "a hidden row with no label is refused if its analyst has another row, however it's spelled" (
+  seed: u64,
+) {
+  at = each(0..=4)
+  file = with_note(columns, at, "notes")
+    + with_note(["S1", "Ann Lee", "no", "a"], at, "")
+    + with_note(["S2", "Bo", "", ""], at, "\"")
+    + with_note(["S2", disguised("_ANN_lee", seed), "", ""], at, "")
+    + with_note(["S2", "Cy", "", ""], at, "\"")
+  expect read_file(file) fails Problem {
+    line: 3,
+    message: "the quote that opens column {at + 1} runs on into another row",
+  }
 }
 
 // Reads both files, and returns each submission's answers, or the line that was refused.

@@ -179,6 +179,16 @@ test "two ditto marks can't hide a disagreement, or a question" with scenarios {
   })
 }
 
+test "a hidden row is refused when its only label is a set of topics" with scenarios {
+  rows = "S1,Ann,rent,\nS1,Bob,rent,\nS2,Ann,bonds,\nS2,Bob,bonds,\nS3,Ann,rent,\"\nS3,Cy,rent; bonds,\"\n"
+  with_tool(() => {
+    write_file("codebook.csv", "question,kind,categories\ntopics,multiple,rent; bonds\n")
+    write_file("labels.csv", "submission,analyst,topics,note\n{rows}")
+    expect run_command("codebook.csv labels.csv")
+      == refusal("labels.csv, line 6: the quote that opens column 4 runs on into another row")
+  })
+}
+
 test "a doubled space or an invisible mark doesn't make a new analyst or submission"
     with scenarios {
   with_tool(() => {
