@@ -1,12 +1,7 @@
 # Notes
 
 ## Open questions about the spec
-- **What score passes?** The spec doesn't say. A question passes at 0.800, Krippendorff's own bar, and `--threshold` sets another.
-- **How does the command know that labels are ordered?** Labels alone can't show an order, so a codebook gives each question's kind and categories, and the kind picks the measure.
-- **Is there a least number of submissions to read twice?** The spec gives none, so a question can pass on just two. The report shows the number beside each score.
-- **Does "everyone" take in submissions that only one analyst labelled?** Here it doesn't, since alpha leaves those out. If the labels that can be compared are all the same, the score is undefined, whatever the others are.
-- **Should every cell that spans lines be refused?** A spreadsheet saves a long note that way, but two stray quotes, such as ditto marks, also make the rows between them one cell. So such a cell is refused only if it reads like rows: one of its lines has a category, an analyst who has another row, or in the codebook a kind, just where its commas would put one. A real note that happens to do that has to be reworded, and a row with none of those inside the quotes can still be lost. Refusing them all would be certain, but users would have to take long notes out first.
-- **Can two submissions' ids differ only in case?** Here "aB" and "Ab" are one submission, so ids from a system where case matters could be compared by mistake.
+None.
 
 ## Rules that must always hold
 1. A blank label never counts as agreement or disagreement.
@@ -19,10 +14,15 @@
 
 ## Other rules that a user would notice
 - Scores and costs are shown rounded down to three places, so 0.7996 shows as 0.799 and can't look like a pass. Other tools may differ in the last digit. Each score's exact fraction is shown too.
-- A threshold is above 0, at most 1, and has at most three decimal places.
+- A question passes at 0.800 by default. A threshold is above 0, at most 1, and has at most three decimal places.
+- The codebook gives each question's kind, which picks its measure.
+- No least number of compared submissions is needed to pass.
+- Labels that can't be compared don't save a question from being undefined. If the compared ones are all the same, it makes no difference what a submission's only label is.
 - Names of columns, categories, analysts and submissions are matched without regard to case, invisible marks, the spaces around them, or the kind and number of spaces between their words. So "Ann Lee" and "ann  lee" are one analyst, but "AnnLee" is another.
+- Ids that differ only in case, such as "aB" and "Ab", are one submission. "S03" and "S3" are two.
 - The rule on leading zeros covers ids of any length that have only the digits 0 to 9, including 0 and 00, whoever the analysts are and even if their labels are blank. The refusal has both spellings, without their spaces or invisible marks, and the line where each first appears. It's only for submissions, so analysts or categories named 03 and 3 are two.
 - A cell with only spaces, invisible marks or semicolons is blank. A category repeated in a cell counts once. Empty rows are skipped.
+- A cell that spans lines is refused only when it reads like rows: one of its lines has a category, an analyst who has another row, or in the codebook a kind, just where its commas would put one. A real note that happens to do that has to be reworded, and a row with none of those inside the quotes can still be lost.
 - A row with no submission, no analyst or the wrong number of cells is refused. Only the first mistake in the files is reported, with its line.
 - A column of labels that isn't in the codebook isn't scored, and the report names it.
 - If everyone gives the same set of categories to a multiple question, its score is undefined too.
