@@ -2,6 +2,7 @@
 """Runs the built program on 20,000 submissions, where nearly every set of topics is different.
 
 It then renames the analysts, shuffles the rows and adds blanks, and expects the same exact scores.
+Last, it expects a refusal if the first and last rows write a very long number in two ways.
 """
 import os
 import random
@@ -21,12 +22,16 @@ def usually(category, others):
     return category if rng.random() < 0.9 else rng.choice(others)
 
 
-def exact_scores(rows):
+def run_on(rows):
     with open("labels.csv", "w") as labels:
         print("submission,analyst,group,support,topics", file=labels)
         labels.writelines(",".join(map(str, row)) + "\n" for row in rows)
     command = [os.environ["PROGRAM"], "codebook.csv", "labels.csv"]
-    run = subprocess.run(command, capture_output=True, text=True, timeout=120)
+    return subprocess.run(command, capture_output=True, text=True, timeout=120)
+
+
+def exact_scores(rows):
+    run = run_on(rows)
     assert run.returncode == 1, run.stderr
     return [line for line in run.stdout.splitlines() if "alpha is exactly" in line]
 
@@ -45,3 +50,9 @@ rows = [(submission, 19 - analyst, *answers) for submission, analyst, *answers i
 rows += [(submission, "absent", "", "", "") for submission in range(0, 20_000, 3)]
 rng.shuffle(rows)
 assert exact_scores(rows) == scores
+
+number = "7" * 100_000
+run = run_on([("00" + number, 0, "", "", ""), *rows, (number, 1, "", "", "")])
+problem = f"the submission {number} differs only in leading zeros from 00{number}, on line 2"
+assert (run.returncode, run.stdout) == (2, ""), run.returncode
+assert run.stderr == f"agreement: labels.csv, line {len(rows) + 3}: {problem}\n", run.stderr[-200:]
