@@ -11,6 +11,8 @@ None.
 5. The score shown for a merge is the one we'd get by relabelling the submissions and running the command again.
 6. No label is dropped or guessed at, and nobody is compared with themselves. A file that would need that is refused.
 7. A file with two all-digit ids that differ only in leading zeros never gets a report.
+8. An analyst's Left and Alpha without are exactly what we'd get by deleting that analyst's rows and running the command again.
+9. Renaming analysts changes only the names in the sections by analyst, and no number or order.
 
 ## Other rules that a user would notice
 - Scores and costs are shown rounded down to three places, so 0.7996 shows as 0.799 and can't look like a pass. Other tools may differ in the last digit. Each score's exact fraction is shown too.
@@ -30,3 +32,7 @@ None.
 - On a scale, only neighbouring steps can be merged. The list has the `--top` costliest pairs and the `--top` costliest neighbours, so it can be longer than `--top`.
 - Questions are listed with undefined scores first, and then from the lowest score shown. Tied questions and pairs keep the codebook's order, and tied submissions the labels file's.
 - Submissions to discuss are ranked on all questions, including those that passed.
+- In the sections by analyst, each is shown as spelled on their first row in the labels file, even if that row's labels are blank. "File order" is the order of those rows, and is the same for every question. The submissions to discuss have each row's own spelling.
+- Analysts with the same share of differences, unrounded, go by the higher Compared, and then by file order. Those never compared, and a team's members, are in file order, and teams go by their first member.
+- Tied habits go by the codebook's order: for a swap, of the analyst's own category, and then of the colleague's. A multiple question's habit leaves out "adds" or "omits" if it never happened.
+- A question's section has no table if nobody was compared, and just "No labels." if nobody labelled it. An analyst with only blanks for a question isn't in its section.
