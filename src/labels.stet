@@ -3,13 +3,24 @@
 import ./alpha { Category, Label }
 import ./codebook { Question }
 import ./numbering { Numbering }
+import ./roster { Roster }
 import ./sheet { Row, Sheet }
 import ./spelling
 
 // One analyst's answers, in the codebook's order. A blank is none.
-pub data Reading { analyst: Text, answers: List<Label?> }
+pub data Reading {
+  analyst: Text,  // As it's spelled on this row.
+  who: roster.Analyst,
+  answers: List<Label?>,
+}
+
 pub data Submission { id: Text, readings: List<Reading> }
-pub data Labels { submissions: List<Submission>, ignored_columns: List<Text> }
+
+pub data Labels {
+  submissions: List<Submission>,
+  analysts: List<Text>,  // Each Analyst's name, as it's spelled on their first row.
+  ignored_columns: List<Text>,
+}
 
 pub fn read(text: Str, questions: [Question]) -> Labels {
   // **Nobody is compared with themselves.**
@@ -58,6 +69,7 @@ pub fn read(text: Str, questions: [Question]) -> Labels {
   refuse_hidden_rows(file, analyst_at, answers_at, questions)
 
   var submissions = Map<Text, Submission>(), lines = Map<(Text, Text), Int>(), numbers = Numbering()
+  var analysts = Roster()
   for done, row in file.rows {
     invariant submissions.values().sum(submission => submission.readings.size) == done
     invariant every id_key, gathered in submissions {
@@ -104,12 +116,13 @@ pub fn read(text: Str, questions: [Question]) -> Labels {
 
     lines[key] = row.line
     numbers.add(key.0, row)
+    who = analysts.enrol(analyst, key.1)
     answers = read_answers(row, answers_at, questions)
     prove every at, question in questions { file.column(question.name) == answers_at[at] }
-    prove has_answers(Reading { analyst, answers }, row, file, questions)
+    prove has_answers(Reading { analyst, who, answers }, row, file, questions)
     edit submission = submissions.get_or_insert(key.0, Submission { id, readings: [] })
     spec had = submission
-    submission.readings.push(Reading { analyst, answers })
+    submission.readings.push(Reading { analyst, who, answers })
     prove submission.readings[had.readings.size].analyst == analyst
     prove has_row(submission, row, file, questions)
     prove every earlier in file.rows {
@@ -127,7 +140,7 @@ pub fn read(text: Str, questions: [Question]) -> Labels {
     }
   }
 
-  Labels { submissions: submissions.values(), ignored_columns }
+  Labels { submissions: submissions.values(), analysts: analysts.names, ignored_columns }
 }
 
 // A row that's inside quotes gives itself away by a label, or by an analyst who has other rows.

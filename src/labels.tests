@@ -15,12 +15,19 @@ test "rows are gathered by submission, wherever they are in the file" {
     Submission {
       id: "S1",
       readings: [
-        Reading { analyst: "Ann", answers: [[1], [0]] },
-        Reading { analyst: "Bo", answers: [none, [1]] },
+        Reading { analyst: "Ann", who: 0, answers: [[1], [0]] },
+        Reading { analyst: "Bo", who: 1, answers: [none, [1]] },
       ],
     },
-    Submission { id: "S2", readings: [Reading { analyst: "Ann", answers: [[0], none] }] },
+    Submission { id: "S2", readings: [Reading { analyst: "Ann", who: 0, answers: [[0], none] }] },
   ]
+}
+
+test "analysts keep the order and the spelling of their first rows, even blank ones" {
+  found = read_rows("S1,Zoe,,\nS2,mia  lee,no,\nS1,Ann,no,\nS2,ZOE,yes,\nS1,Mia Lee,,a\n")
+  expect found.analysts == ["Zoe", "mia  lee", "Ann"]
+  expect found.submissions.map(each => each.readings.map(reading => reading.who))
+    == [[0, 2, 1], [1, 0]]
 }
 
 test "a cell of spaces or separators is blank" {
@@ -320,11 +327,11 @@ fn expect_told_apart(first: Str, second: Str) {
     Submission {
       id: first,
       readings: [
-        Reading { analyst: first, answers: [[0], [1]] },
-        Reading { analyst: second, answers: [[1], [0, 1]] },
+        Reading { analyst: first, who: 0, answers: [[0], [1]] },
+        Reading { analyst: second, who: 1, answers: [[1], [0, 1]] },
       ],
     },
-    Submission { id: second, readings: [Reading { analyst: first, answers: [none, [0]] }] },
+    Submission { id: second, readings: [Reading { analyst: first, who: 0, answers: [none, [0]] }] },
   ]
 }
 
