@@ -1,5 +1,6 @@
 // Everything that the report says, before it's put into words.
 import ./alpha { Alpha, Coding, Confusion, Label, Measure }
+import ./analysts { Comparison }
 import ./codebook { Question }
 import ./discussion { Agenda }
 import ./labels { Submission }
@@ -24,6 +25,7 @@ pub data Finding {
   score: Score,
   pairs: List<ConfusedPair>,  // The costliest, in order.
   pair_count: Size,
+  by_analyst: Comparison? = none,  // None unless it was asked for.
 }
 
 pub data Analysis { threshold: Threshold, findings: List<Finding>, agenda: Agenda }
@@ -33,6 +35,7 @@ pub fn Analysis.new(
   submissions: [Submission],
   threshold: Threshold,
   top: Top,
+  with_analysts: Bool,
 ) -> Analysis {
   // **One category.** Each question has a score just when its own compared labels differ.
   claim result.threshold == threshold and result.findings.size == questions.size
@@ -64,8 +67,15 @@ pub fn Analysis.new(
     questions.size,
     at => scoring.coding(submissions, at, questions[at].kind.measure),
   )
-  findings =
-    List.filled_by(questions.size, at => examine(questions[at], codings[at], submissions, top))
+  findings = List.filled_by(questions.size, at => {
+    var finding = examine(questions[at], codings[at], submissions, top)
+    if with_analysts {
+      finding.by_analyst = Comparison(submissions, at, questions[at].kind.measure, top)
+    }
+
+    finding
+  })
+
   Analysis { threshold, findings, agenda: Agenda(questions, codings, submissions, top) }
 }
 

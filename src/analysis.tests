@@ -8,7 +8,7 @@ fn pairs_shown(kind: codebook.Kind, top: Top) -> List<Text> {
     rows += "{id},Ann,{pair[..1]}\n{id},Bo,{pair[1..]}\n"
   }
 
-  found = Analysis(questions, labels.read(rows, questions).submissions, 0.8, top)
+  found = Analysis(questions, labels.read(rows, questions).submissions, 0.8, top, false)
   found.findings[0].pairs.map(pair => "{pair.first}{pair.second}")
 }
 

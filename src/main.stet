@@ -18,10 +18,15 @@ data Options {
   labels: cli.File,  // a CSV file with the columns submission, analyst, and one for each question
   threshold: Threshold = 0.8,  // the lowest alpha that passes
   top: Top = 5,  // how many entries each ranked list shows
+  analysts: Bool,  // also show how each analyst compares with the others
 }
 
 Options is cli.Cli {
-  codebook as "CODEBOOK", labels as "LABELS", threshold as "--threshold ALPHA", top as "--top N"
+  codebook as "CODEBOOK",
+  labels as "LABELS",
+  threshold as "--threshold ALPHA",
+  top as "--top N",
+  analysts as "--analysts"
 }
 
 type Failure = bad_input(Text) | output_lost(Text)
@@ -49,18 +54,19 @@ fn run(options: Options) -> Bool {
   }
 
   // What's analysed is what the files were read as, and what's reported is that analysis.
-  claim before Analysis.new(asked, labelled, threshold, top) {
+  claim before Analysis.new(asked, labelled, threshold, top, with_analysts) {
     any codebook.read(_) returned listed { identical(listed, asked) }
       and any labels.read(_, known) returned given {
         identical(known, asked) and given.submissions == labelled
       }
       and threshold == options.threshold
       and top == options.top
+      and with_analysts == options.analysts
   }
 
   claim before report.text(_, shown) { last Analysis.new returned made and identical(made, shown) }
   claim if succeeds {
-    any Analysis.new(_, _, _, _) returned made {
+    any Analysis.new(_, _, _, _, _) returned made {
       result
         == (every finding in made.findings { scoring.reaches(finding.score, options.threshold) })
     }
@@ -73,7 +79,7 @@ fn run(options: Options) -> Bool {
 
   questions = load(options.codebook, text => codebook.read(text))
   read = load(options.labels, text => labels.read(text, questions))
-  found = Analysis(questions, read.submissions, options.threshold, options.top)
+  found = Analysis(questions, read.submissions, options.threshold, options.top, options.analysts)
   io.write_stdout(report.text(read, found)) catch e {
     fail Failure.output_lost("the report is incomplete: {e.text()}")
   }

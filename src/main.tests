@@ -41,15 +41,23 @@ test "the whole report matches the model's, on a busy consultation" (seed: u64) 
   expect_model_report(Drawn.busy(seed), each(Width.all))
 }
 
+test "the whole report matches the model's, when few read each submission" (seed: u64)
+    with scenarios {
+  expect_model_report(Drawn.busy(seed, most_readers: 2), each(Width.all))
+}
+
 fn expect_model_report(drawn: Drawn, width: Width) {
   expected = Consultation(drawn, width)
   with_tool(() => {
     write_file("codebook.csv", expected.codebook())
     write_file("labels.csv", expected.labels())
-    result = run_command("codebook.csv labels.csv --threshold {drawn.threshold} --top {drawn.top}")
-    lines = result.stdout.lines().map(line => line.words().list().join(" "))
-    expect lines.filter(line => not line.is_empty()) == expected.report()
-    expect result.exit_code == expected.exit_code() and result.stderr == ""
+    command = "codebook.csv labels.csv --threshold {drawn.threshold} --top {drawn.top}"
+    for with_analysts in [false, true] {
+      result = run_command(if with_analysts { "{command} --analysts" } else { command })
+      lines = result.stdout.lines().map(line => line.words().list().join(" "))
+      expect lines.filter(line => not line.is_empty()) == expected.report(with_analysts)
+      expect result.exit_code == expected.exit_code() and result.stderr == ""
+    }
   })
 }
 

@@ -12,8 +12,9 @@ pub table Kind | measure: Measure | title: Str {
   multiple     | :masi            | "MASI"
 }
 
-// The file's rows are sorted by `place`, so a submission's can be far apart.
-pub data Reader { answers: [Picks?; 3], place: model.Pick }
+// The file's rows are sorted by `place`, so a submission's can be far apart. If `analyst` has
+// read the submission already, the row is the next free analyst's.
+pub data Reader { answers: [Picks?; 3], place: model.Pick, analyst: model.Pick }
 pub type Readers = List<Reader> where 1 <= it.size <= 6
 
 pub data Drawn { kinds: List<Kind>, submissions: List<Readers>, threshold: Thousandths, top: Int }
@@ -21,12 +22,13 @@ pub data Drawn { kinds: List<Kind>, submissions: List<Readers>, threshold: Thous
 
 // Generated values are mostly small, and seldom agree. This has every kind of question and as many
 // submissions as a Drawn can hold, and its analysts usually give a submission's first answers.
-pub fn Drawn.busy(seed: u64) -> Drawn {
+pub fn Drawn.busy(seed: u64, most_readers: Int = 6) -> Drawn {
   var rng = random.new(seed), submissions = List<Readers>()
+  staff = 1 + rng.below(12)
   for _ in 0..8 {
     usual = [any_picks(edit rng), any_picks(edit rng), any_picks(edit rng)]
     var readers = List<Reader>()
-    for _ in 0..=rng.below(6) {
+    for _ in 0..=rng.below(most_readers) {
       var answers: [Picks?; 3] = [none; 3]
       for at in 0..3 {
         answers[at] = match rng.below(8) {
@@ -36,7 +38,7 @@ pub fn Drawn.busy(seed: u64) -> Drawn {
         }
       }
 
-      readers.push(Reader { answers, place: rng.below(12) })
+      readers.push(Reader { answers, place: rng.below(12), analyst: rng.below(staff) })
     }
 
     submissions.push(readers)
@@ -52,18 +54,22 @@ fn any_picks(edit rng: random.Rng) -> Picks {
   Picks { first: rng.below(12), others }
 }
 
-data Row { id: Text, analyst: Text, answers: List<Label?> }
+data Row { id: Text, who: Int, analyst: Text, answers: List<Label?> }
 pub type Consultation { drawn: Drawn, width: Width, rows: List<Row>, ids: List<Text> }
 
 pub fn Consultation.new(drawn: Drawn, width: Width) -> Consultation {
   var placed = List<(model.Pick, Row)>()
   for id, readers in drawn.submissions {
-    for analyst, reader in readers {
+    var taken = Set<Int>()
+    for reader in readers {
+      var who: Int = reader.analyst
+      while not taken.add(who) { who += 1 }
+      analyst = if reader.place % 2 == 0 { "A{who}" } else { "a{who}" }
       answers = List.filled_by(
         drawn.kinds.size,
         at => reader.answers[at].map(picks => model.label(drawn.kinds[at].measure, width, picks)),
       )
-      placed.push((reader.place, Row { id: "S{id}", analyst: "A{analyst}", answers }))
+      placed.push((reader.place, Row { id: "S{id}", who, analyst, answers }))
     }
   }
 
@@ -122,7 +128,7 @@ pub fn Consultation.exit_code(self) -> Int {
 }
 
 // The report's lines, without the empty ones or the spaces that line up its columns.
-pub fn Consultation.report(self) -> List<Text> {
+pub fn Consultation.report(self, with_analysts: Bool) -> List<Text> {
   questions = List.filled_by(@drawn.kinds.size, at => @scored(at))
   weakest_first = questions.sorted_by(
     question => question.alpha.map(exact => thousandths(exact)) else Int.min_value()
@@ -155,7 +161,12 @@ pub fn Consultation.report(self) -> List<Text> {
     lines.append(@pairs(question))
   }
 
-  lines + @agenda(questions)
+  lines.append(@agenda(questions))
+  if with_analysts {
+    lines.append(weakest_first.flat_map(question => @by_analyst(question)))
+  }
+
+  lines
 }
 
 fn thousandths(exact: Exact) -> Int { (exact.top * 1000).floor_div(exact.bottom) }
@@ -200,7 +211,10 @@ fn Consultation.if_merged(self, question: Scored, pair: Confusion) -> Text {
   if not can_merge(question, pair) { return "not neighbours" }
   relabelled: List<Unit> =
     question.units.map(unit => unit.map(label => model.merged(label, pair.first, pair.second)))
-  alpha = model.alpha(question.kind.measure, relabelled)
+  @what_if(model.alpha(question.kind.measure, relabelled))
+}
+
+fn Consultation.what_if(self, alpha: Exact?) -> Text {
   "{shown(alpha)} ({if @passes(alpha) { "would" } else { "wouldn't" }} pass)"
 }
 
@@ -230,6 +244,62 @@ fn Consultation.agenda(self, questions: [Scored]) -> List<Text> {
   var lines: List<Text> = ["Submissions to discuss together, costliest first:"]
   for item in items.first_items(@drawn.top) { lines.extend(item.1) }
   lines + left_out(items.size - @drawn.top)
+}
+
+// One analyst's work on a question. `compared` has, for each submission that someone else labelled
+// too, their label beside each colleague's.
+data Work { who: Int, name: Text, labelled: Int, compared: List<List<(Label, Label)>> }
+
+fn Work.differed(self) -> Int {
+  @compared.count(pairs => pairs.any(((own, other)) => own != other))
+}
+
+// Everyone who has a label for the question, in file order.
+fn Consultation.work(self, question: Size) -> List<Work> {
+  var found = List<Work>()
+  for at, first in @rows {
+    if @rows[..at].any(row => row.who == first.who) { continue }
+    var work = Work { who: first.who, name: first.analyst, labelled: 0, compared: [] }
+    for row in @rows.filter(each => each.who == first.who) {
+      own = row.answers[question] else continue
+      others = @rows.filter(other => other.id == row.id and other.who != row.who)
+      pairs: List<(Label, Label)> = others.filter_map(other => (own, try other.answers[question]))
+      work.labelled += 1
+      if not pairs.is_empty() { work.compared.push(pairs) }
+    }
+
+    if work.labelled > 0 { found.push(work) }
+  }
+
+  found
+}
+
+fn Consultation.by_analyst(self, question: Scored) -> List<Text> {
+  var lines: List<Text> = ["q{question.at}, by analyst:"]
+  everyone = @work(question.at)
+  if everyone.is_empty() { lines.push("No labels.") }
+
+  // 840 is a multiple of every count up to 8, so these shares are exact.
+  ranked = everyone
+    .filter(work => not work.compared.is_empty())
+    .sorted_by(work => (-840 * work.differed() / work.compared.size, -work.compared.size))
+  if not ranked.is_empty() {
+    lines.push("Analyst Labelled Compared Differed Left Alpha without")
+  }
+
+  for work in ranked.first_items(@drawn.top) {
+    rest = Consultation { ..self, rows: @rows.filter(row => row.who != work.who) }
+    without = rest.scored(question.at)
+    counts = "{work.labelled} {work.compared.size} {work.differed()} {without.ids.size}"
+    lines.push("{work.name} {counts} {@what_if(without.alpha)}")
+  }
+
+  lines.append(left_out(ranked.size - @drawn.top))
+  alone = everyone
+    .filter(work => work.compared.is_empty())
+    .map(work => "{work.name} ({work.labelled} label{if work.labelled == 1 { "" } else { "s" }})")
+  if not alone.is_empty() { lines.push("Never compared: {alone.join(", ")}.") }
+  lines
 }
 
 // A sum over several questions is too large for an Exact.

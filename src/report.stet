@@ -2,19 +2,26 @@
 import printf
 import unicode
 import ./analysis { Analysis, Finding }
+import ./analysts { Comparison }
+import ./codebook { Question }
 import ./discussion { Agenda }
 import ./labels { Labels }
 import ./ratio { Ratio }
 import ./scoring { Score, Threshold }
 
 pub fn text(read: Labels, found: Analysis) -> Text {
-  // Every verdict, on a question or a merge, goes by the threshold that was asked for.
+  // Every verdict, on a question, a merge or an analyst, goes by the threshold that was asked for.
   claim before Score.passes(_, threshold) { threshold == found.threshold }
 
   findings = found.findings.sorted_by(finding => weakness_order(finding.score))
   var sections: List<Text> = [overview(read), summary(findings, found.threshold)]
   sections.append(findings.map(finding => details(finding, found.threshold)))
   sections.push(agenda_text(found.agenda))
+  for finding in findings {
+    comparison = finding.by_analyst else continue
+    sections.push(analysts_text(finding.question, comparison, read.analysts, found.threshold))
+  }
+
   sections.join("\n")
 }
 
@@ -108,10 +115,15 @@ fn cost_text(cost: Ratio) -> Text {
 
 fn merge_text(if_merged: Score?, threshold: Threshold) -> Text {
   score = if_merged else return "not neighbours"
-  "{score_text(score)} ({merge_verdict(score, threshold)})"
+  what_if_text(score, threshold)
 }
 
-fn merge_verdict(score: Score, threshold: Threshold) -> Str {
+// A score that we'd get after a change to the labels.
+fn what_if_text(score: Score, threshold: Threshold) -> Text {
+  "{score_text(score)} ({what_if_verdict(score, threshold)})"
+}
+
+fn what_if_verdict(score: Score, threshold: Threshold) -> Str {
   claim result == if scoring.reaches(score, threshold) { "would pass" } else { "wouldn't pass" }
 
   if score.passes(threshold) { "would pass" } else { "wouldn't pass" }
@@ -141,6 +153,44 @@ fn agenda_text(agenda: Agenda) -> Text {
 
   line("Submissions to discuss together, costliest first:")
     + indented(items + left_out(agenda.disputed - agenda.items.size))
+}
+
+fn analysts_text(
+  question: Question,
+  comparison: Comparison,
+  names: [Text],
+  threshold: Threshold,
+) -> Text {
+  body = analyst_table(comparison, names, threshold) + never_compared_text(comparison, names)
+  line("{question.name}, by analyst:") + indented(if body.is_empty() { "No labels." } else { body })
+}
+
+fn analyst_table(comparison: Comparison, names: [Text], threshold: Threshold) -> Text {
+  if comparison.standings.is_empty() { return "" }
+  var rows: List<List<Text>> = [
+    ["Analyst", "Labelled", "Compared", "Differed", "Left", "Alpha without"],
+  ]
+  for standing in comparison.standings {
+    rows.push([
+      names[standing.tally.who],
+      standing.tally.labelled.with_commas(),
+      standing.tally.compared.with_commas(),
+      standing.tally.differed.with_commas(),
+      standing.left.with_commas(),
+      what_if_text(standing.score_without, threshold),
+    ])
+  }
+
+  unicode.format_table(rows, [:left, :right, :right, :right, :right])
+    + left_out(comparison.compared_count - comparison.standings.size)
+}
+
+fn never_compared_text(comparison: Comparison, names: [Text]) -> Text {
+  if comparison.never_compared.is_empty() { return "" }
+  listed = comparison.never_compared.map(
+    tally => "{names[tally.who]} ({tally.labelled.with_noun("label", "labels")})"
+  )
+  line("Never compared: {listed.join(", ")}.")
 }
 
 fn left_out(count: Int) -> Text {
