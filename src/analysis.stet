@@ -70,7 +70,7 @@ pub fn Analysis.new(
   findings = List.filled_by(questions.size, at => {
     var finding = examine(questions[at], codings[at], submissions, top)
     if with_analysts {
-      finding.by_analyst = Comparison(submissions, at, questions[at].kind.measure, top)
+      finding.by_analyst = Comparison(submissions, at, questions[at].kind, top)
     }
 
     finding

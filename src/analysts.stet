@@ -1,6 +1,8 @@
 // How each analyst's labels compare with their colleagues', on one question. Analysts are only
 // known here by their positions, so their names can't change a number or an order.
-import ./alpha { Label, Measure, Unit }
+import ./alpha { Label, Unit }
+import ./codebook { Kind }
+import ./habits { Difference, Habit }
 import ./labels { Submission }
 import ./roster { Analyst }
 import ./scoring { Score }
@@ -17,6 +19,7 @@ pub data Standing {
   tally: Tally,
   left: Size,  // The number of submissions that would still be compared without this analyst.
   score_without: Score,
+  habit: Habit?,
 }
 
 pub data Comparison {
@@ -28,14 +31,14 @@ pub data Comparison {
 pub fn Comparison.new(
   submissions: [Submission],
   question: Size,
-  measure: Measure,
+  kind: Kind,
   top: Int,
 ) -> Comparison {
   panels = submissions.map(submission => panel(submission, question))
   everyone = tallies(panels)
   compared = everyone.filter(tally => tally.compared > 0)
   Comparison {
-    standings: ranked(compared).first_items(top).map(tally => standing(tally, panels, measure)),
+    standings: ranked(compared).first_items(top).map(tally => standing(tally, panels, kind)),
     compared_count: compared.size,
     never_compared: everyone.filter(tally => tally.compared == 0),
   }
@@ -81,13 +84,25 @@ fn ranks_above(a: Tally, b: Tally) -> Bool {
   (a.differed * b.compared, a.compared) > (b.differed * a.compared, b.compared)
 }
 
-fn standing(tally: Tally, panels: [Panel], measure: Measure) -> Standing {
+fn standing(tally: Tally, panels: [Panel], kind: Kind) -> Standing {
   units = panels.filter_map(opinions => unit_without(opinions, tally.who))
-  Standing { tally, left: units.size, score_without: Score.of_units(measure, units) }
+  Standing {
+    tally,
+    left: units.size,
+    score_without: Score.of_units(kind.measure, units),
+    habit: habits.find(kind, panels.flat_map(opinions => differences(opinions, tally.who))),
+  }
 }
 
 fn unit_without(opinions: Panel, absent: Analyst) -> Unit? {
   given = opinions.filter(opinion => opinion.who != absent).map(opinion => copy opinion.label)
   if given.size < 2 { return none }
   given
+}
+
+fn differences(opinions: Panel, who: Analyst) -> List<Difference> {
+  own = opinions.first_where(opinion => opinion.who == who) else return []
+  opinions
+    .filter(other => other.label != own.label)
+    .map(other => Difference { own: own.label, other: other.label })
 }

@@ -284,14 +284,15 @@ fn Consultation.by_analyst(self, question: Scored) -> List<Text> {
     .filter(work => not work.compared.is_empty())
     .sorted_by(work => (-840 * work.differed() / work.compared.size, -work.compared.size))
   if not ranked.is_empty() {
-    lines.push("Analyst Labelled Compared Differed Left Alpha without")
+    lines.push("Analyst Labelled Compared Differed Left Alpha without Habit")
   }
 
   for work in ranked.first_items(@drawn.top) {
     rest = Consultation { ..self, rows: @rows.filter(row => row.who != work.who) }
     without = rest.scored(question.at)
     counts = "{work.labelled} {work.compared.size} {work.differed()} {without.ids.size}"
-    lines.push("{work.name} {counts} {@what_if(without.alpha)}")
+    habit = if work.differed() == 0 { "" } else { " {@habit(question.kind, work)}" }
+    lines.push("{work.name} {counts} {@what_if(without.alpha)}{habit}")
   }
 
   lines.append(left_out(ranked.size - @drawn.top))
@@ -300,6 +301,40 @@ fn Consultation.by_analyst(self, question: Scored) -> List<Text> {
     .map(work => "{work.name} ({work.labelled} label{if work.labelled == 1 { "" } else { "s" }})")
   if not alone.is_empty() { lines.push("Never compared: {alone.join(", ")}.") }
   lines
+}
+
+// Every category, or pair of them, is tried in the codebook's order, and the first best is kept.
+fn Consultation.habit(self, kind: Kind, work: Work) -> Text {
+  pairs = work.compared.flat_map(each => each)
+  if kind == :ordered {
+    higher = pairs.count(((own, other)) => own > other)
+    return "higher {higher}, lower {pairs.count(((own, other)) => own < other)}"
+  }
+
+  var swaps = List<(Text, Int)>(), adds = List<(Text, Int)>(), omits = List<(Text, Int)>()
+  for a in 0..@width.categories {
+    adds.push(("adds c{a}", pairs.count(((own, other)) => own.has(a) and not other.has(a))))
+    omits.push(("omits c{a}", pairs.count(((own, other)) => other.has(a) and not own.has(a))))
+    for b in 0..@width.categories {
+      count = pairs.count(((own, other)) => own == [a] and other == [b])
+      if a != b { swaps.push(("c{a} instead of c{b}", count)) }
+    }
+  }
+
+  parts = if kind == :unordered { first_best(swaps) } else { first_best(adds) + first_best(omits) }
+  parts.join(", ")
+}
+
+fn first_best(counts: [(Text, Int)]) -> List<Text> {
+  var best = List<Text>(), most = 0
+  for (words, count) in counts {
+    if count > most {
+      best = ["{words} ({count})"]
+      most = count
+    }
+  }
+
+  best
 }
 
 // A sum over several questions is too large for an Exact.

@@ -5,6 +5,7 @@ import ./analysis { Analysis, Finding }
 import ./analysts { Comparison }
 import ./codebook { Question }
 import ./discussion { Agenda }
+import ./habits { Habit }
 import ./labels { Labels }
 import ./ratio { Ratio }
 import ./scoring { Score, Threshold }
@@ -161,14 +162,20 @@ fn analysts_text(
   names: [Text],
   threshold: Threshold,
 ) -> Text {
-  body = analyst_table(comparison, names, threshold) + never_compared_text(comparison, names)
+  body =
+    analyst_table(question, comparison, names, threshold) + never_compared_text(comparison, names)
   line("{question.name}, by analyst:") + indented(if body.is_empty() { "No labels." } else { body })
 }
 
-fn analyst_table(comparison: Comparison, names: [Text], threshold: Threshold) -> Text {
+fn analyst_table(
+  question: Question,
+  comparison: Comparison,
+  names: [Text],
+  threshold: Threshold,
+) -> Text {
   if comparison.standings.is_empty() { return "" }
   var rows: List<List<Text>> = [
-    ["Analyst", "Labelled", "Compared", "Differed", "Left", "Alpha without"],
+    ["Analyst", "Labelled", "Compared", "Differed", "Left", "Alpha without", "Habit"],
   ]
   for standing in comparison.standings {
     rows.push([
@@ -178,11 +185,26 @@ fn analyst_table(comparison: Comparison, names: [Text], threshold: Threshold) ->
       standing.tally.differed.with_commas(),
       standing.left.with_commas(),
       what_if_text(standing.score_without, threshold),
+      standing.habit.map(habit => habit_text(habit, question.categories)) else "",
     ])
   }
 
   unicode.format_table(rows, [:left, :right, :right, :right, :right])
     + left_out(comparison.compared_count - comparison.standings.size)
+}
+
+fn habit_text(habit: Habit, categories: [Text]) -> Text {
+  match habit {
+    :leaning(higher, lower) => "higher {higher.with_commas()}, lower {lower.with_commas()}"
+    :swap(own, other, count) =>
+      "{categories[own]} instead of {categories[other]} ({count.with_commas()})"
+    :coverage(adds, omits) => [("adds", adds), ("omits", omits)]
+      .filter_map(((verb, commonest)) => {
+        (category, count) = try commonest
+        "{verb} {categories[category]} ({count.with_commas()})"
+      })
+      .join(", ")
+  }
 }
 
 fn never_compared_text(comparison: Comparison, names: [Text]) -> Text {
