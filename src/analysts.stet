@@ -1,5 +1,6 @@
 // How each analyst's labels compare with their colleagues', on one question. Analysts are only
 // known here by their positions, so their names can't change a number or an order.
+import graph
 import ./alpha { Label, Unit }
 import ./codebook { Kind }
 import ./habits { Difference, Habit }
@@ -26,6 +27,7 @@ pub data Comparison {
   standings: List<Standing>,  // Those who differ most often, in order.
   compared_count: Size,       // The number of analysts who were ever compared.
   never_compared: List<Tally>,
+  teams: List<List<Analyst>>,
 }
 
 pub fn Comparison.new(
@@ -41,6 +43,7 @@ pub fn Comparison.new(
     standings: ranked(compared).first_items(top).map(tally => standing(tally, panels, kind)),
     compared_count: compared.size,
     never_compared: everyone.filter(tally => tally.compared == 0),
+    teams: teams(panels, compared.map(tally => tally.who)),
   }
 }
 
@@ -105,4 +108,15 @@ fn differences(opinions: Panel, who: Analyst) -> List<Difference> {
   opinions
     .filter(other => other.label != own.label)
     .map(other => Difference { own: own.label, other: other.label })
+}
+
+// Groups the analysts who were compared with each other, directly or through others. Members keep
+// the order of `compared`, and teams go by their first member.
+fn teams(panels: [Panel], compared: [Analyst]) -> List<List<Analyst>> {
+  var links = graph.UnionFind()
+  for opinions in panels {
+    for opinion in opinions { _ = links.union(opinions[0].who, opinion.who) }
+  }
+
+  compared.group_by(who => links.find(who)).values()
 }

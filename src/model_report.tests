@@ -300,7 +300,33 @@ fn Consultation.by_analyst(self, question: Scored) -> List<Text> {
     .filter(work => work.compared.is_empty())
     .map(work => "{work.name} ({work.labelled} label{if work.labelled == 1 { "" } else { "s" }})")
   if not alone.is_empty() { lines.push("Never compared: {alone.join(", ")}.") }
+
+  var teams = List<Text>()
+  for work in everyone.filter(each => not each.compared.is_empty()) {
+    team = @team(question.at, work.who)
+    members = everyone.filter(each => team.has(each.who)).map(each => each.name)
+    teams.push_unique("[{members.join("; ")}]")
+  }
+
+  if teams.size >= 2 {
+    lines.push("Teams never compared with each other: {teams.join(", ")}.")
+  }
+
   lines
+}
+
+// Starts with one analyst, and adds whoever was compared with a member, until nobody is left to
+// add.
+fn Consultation.team(self, question: Size, founder: Int) -> List<Int> {
+  labelled = @rows.filter(row => row.answers[question] is not none)
+  var team: List<Int> = [founder]
+  loop {
+    recruit = labelled.first_where(
+      row => not team.has(row.who)
+        and labelled.any(other => other.id == row.id and team.has(other.who))
+    ) else return team
+    team.push(recruit.who)
+  }
 }
 
 // Every category, or pair of them, is tried in the codebook's order, and the first best is kept.

@@ -162,8 +162,9 @@ fn analysts_text(
   names: [Text],
   threshold: Threshold,
 ) -> Text {
-  body =
-    analyst_table(question, comparison, names, threshold) + never_compared_text(comparison, names)
+  body = analyst_table(question, comparison, names, threshold)
+    + never_compared_text(comparison, names)
+    + teams_text(comparison, names)
   line("{question.name}, by analyst:") + indented(if body.is_empty() { "No labels." } else { body })
 }
 
@@ -213,6 +214,12 @@ fn never_compared_text(comparison: Comparison, names: [Text]) -> Text {
     tally => "{names[tally.who]} ({tally.labelled.with_noun("label", "labels")})"
   )
   line("Never compared: {listed.join(", ")}.")
+}
+
+fn teams_text(comparison: Comparison, names: [Text]) -> Text {
+  if comparison.teams.size < 2 { return "" }
+  listed = comparison.teams.map(team => "[{team.map(who => names[who]).join("; ")}]")
+  line("Teams never compared with each other: {listed.join(", ")}.")
 }
 
 fn left_out(count: Int) -> Text {
