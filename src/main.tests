@@ -694,3 +694,67 @@ test "--analysts doesn't change a refusal" with scenarios {
     refusal("labels.csv, line 5: ann already labelled S2, on line 4"),
   )
 }
+
+test "Left and Alpha without are what we get by deleting the analyst's rows" (seed: u64)
+    with scenarios {
+  drawn = Consultation(Drawn.busy(seed, most_readers: 4), :few)
+  with_tool(() => {
+    write_file("codebook.csv", drawn.codebook())
+    write_file("labels.csv", drawn.labels())
+    report = run_command("codebook.csv labels.csv --analysts --top 99 --threshold 0.3").stdout
+    for section in report.split_text("\n\n") {
+      (question, some(body)) = section.cut_text(", by analyst:\n") else continue
+      for row in body.lines().filter(line => line.contains(" pass)")) {
+        words = row.words().list()
+        [analyst, _, _, _, left, alpha, verdict, ..] = words else panic("a row has every column")
+        others = drawn.labels()
+          .lines()
+          .filter(line => not line.lower_ascii().contains(",{analyst.lower_ascii()},"))
+          .join("\n")
+        write_file("others.csv", others)
+        rerun = run_command("codebook.csv others.csv --threshold 0.3").stdout
+        summary = rerun.lines().first_where(line => line.starts_with("{question} "))
+          else panic("every question is in the summary")
+        cells = summary.words().list()
+        expect (cells[2], cells[3], cells[4] == "passed") == (left, alpha, verdict == "(would")
+      }
+    }
+  })
+}
+
+test "renaming analysts changes only the names in their sections" (seed: u64) with scenarios {
+  drawn = Consultation(Drawn.busy(seed, most_readers: 3), :few)
+  with_tool(() => {
+    write_file("codebook.csv", drawn.codebook())
+    write_file("labels.csv", drawn.labels())
+    write_file("renamed.csv", with_reversed_names(drawn.labels()))
+    first = with_reversed_names(run_command("codebook.csv labels.csv --analysts").stdout)
+    second = run_command("codebook.csv renamed.csv --analysts").stdout
+    expect first.words().list() == second.words().list()
+  })
+}
+
+// Gives the model's analysts names that sort the other way. Their numbers are all below 20.
+fn with_reversed_names(take text: Text) -> Text {
+  for who in reverse 0..20 {
+    text = text.replace("A{who}", "Name-{99 - who}").replace("a{who}", "name-{99 - who}")
+  }
+
+  text
+}
+
+test "no name can put an escape code or a false line in a section by analyst" with scenarios {
+  with_tool(() => {
+    expect sections_with_suffix("\x1b[2J\nx") == sections_with_suffix("\u{fffd}[2J\u{fffd}x")
+    expect sections_with_suffix("~").count("~") == 7
+  })
+}
+
+// The suffix is in a heading, a row, two habits, a lone analyst and two teams.
+fn sections_with_suffix(suffix: Str) -> Text {
+  write_file("book.csv", "question,kind,categories\n\"q#\",unordered,\"a#;b\"".replace("#", suffix))
+  rows = "1,\"Ann#\",\"a#\"\n1,Bo,b\n2,Cy,b\n2,\"Di#\",b\n3,\"Gus#\",b\n"
+  write_file("rows.csv", "submission,analyst,\"q#\"\n{rows}".replace("#", suffix))
+  report = run_command("book.csv rows.csv --analysts --top 2").stdout
+  report.split_text("\n\n").last() else panic("a report has sections")
+}

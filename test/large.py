@@ -2,6 +2,7 @@
 """Runs the built program on 20,000 submissions, where nearly every set of topics is different.
 
 It then renames the analysts, shuffles the rows and adds blanks, and expects the same exact scores.
+With --analysts, it expects the first analyst's figures to be what deleting their rows gives.
 Last, it expects a refusal if the first and last rows write a very long number in two ways.
 """
 import os
@@ -22,11 +23,11 @@ def usually(category, others):
     return category if rng.random() < 0.9 else rng.choice(others)
 
 
-def run_on(rows):
+def run_on(rows, *options):
     with open("labels.csv", "w") as labels:
         print("submission,analyst,group,support,topics", file=labels)
         labels.writelines(",".join(map(str, row)) + "\n" for row in rows)
-    command = [os.environ["PROGRAM"], "codebook.csv", "labels.csv"]
+    command = [os.environ["PROGRAM"], "codebook.csv", "labels.csv", *options]
     return subprocess.run(command, capture_output=True, text=True, timeout=120)
 
 
@@ -50,6 +51,11 @@ rows = [(submission, 19 - analyst, *answers) for submission, analyst, *answers i
 rows += [(submission, "absent", "", "", "") for submission in range(0, 20_000, 3)]
 rng.shuffle(rows)
 assert exact_scores(rows) == scores
+
+section = run_on(rows, "--analysts").stdout.split("topics, by analyst:\n")[1]
+analyst, _, _, _, left, alpha, *_ = section.splitlines()[1].split()
+rerun = run_on([row for row in rows if str(row[1]) != analyst]).stdout
+assert ["topics", "MASI", left, alpha] in [line.split()[:4] for line in rerun.splitlines()], section
 
 number = "7" * 100_000
 run = run_on([("00" + number, 0, "", "", ""), *rows, (number, 1, "", "", "")])

@@ -1,0 +1,53 @@
+#!/usr/bin/env python3
+"""Runs the built program with --analysts on 20,000 analysts, for each kind of question.
+
+Each run takes a second or so, unless something visits every pair of analysts, or scores the
+question again for those that --top leaves out.
+"""
+import os
+import subprocess
+
+ANALYSTS = range(20_000)
+
+
+def section(kind, rows):
+    with open("codebook.csv", "w") as codebook:
+        print(f"question,kind,categories\nq,{kind},a;b", file=codebook)
+    with open("labels.csv", "w") as labels:
+        print("submission,analyst,q", file=labels)
+        labels.writelines(f"{submission},A{analyst},{label}\n" for submission, analyst, label in rows)
+    command = [os.environ["PROGRAM"], "codebook.csv", "labels.csv", "--analysts", "--top", "1"]
+    run = subprocess.run(command, capture_output=True, text=True, timeout=60)
+    assert run.returncode in (0, 1), run.stderr
+    return [" ".join(line.split()) for line in run.stdout.split("q, by analyst:\n")[1].splitlines()[1:]]
+
+
+MORE = "... and 19,999 more, which a higher --top shows."
+HABITS = {
+    "unordered": "b instead of a (19,999)",
+    "ordered": "higher 19,999, lower 0",
+    "multiple": "adds b (19,999), omits a (19,999)",
+}
+
+# Everyone reads one submission, and only the first gives it b.
+for kind, habit in HABITS.items():
+    found = section(kind, [(0, analyst, "a" if analyst else "b") for analyst in ANALYSTS])
+    assert found == [f"A0 1 1 1 1 undefined (wouldn't pass) {habit}", MORE], found
+
+# Two long chains, in which each analyst shares a submission with the next but one.
+chains = [(at, analyst, "ab"[at % 2]) for at in ANALYSTS[:-2] for analyst in (at, at + 2)]
+teams = ", ".join("[" + "; ".join(f"A{analyst}" for analyst in ANALYSTS[first::2]) + "]" for first in (0, 1))
+assert section("unordered", chains) == [
+    "A2 2 2 0 19,996 1.000 (would pass)",
+    MORE,
+    f"Teams never compared with each other: {teams}.",
+]
+
+# Every count in a row, and a count of lone labels, is in the thousands.
+rows = [(at, 0, "a") for at in range(3000)]
+rows += [(at, 1, "ab"[at % 2]) for at in range(2400)]
+rows += [(at, analyst, "a") for at in range(3000, 4100) for analyst in (2, 3)]
+rows += [(at, 4, "a") for at in range(5000, 6300)]
+found = section("ordered", rows)
+assert found[0] == "A0 3,000 2,400 1,200 1,100 undefined (wouldn't pass) higher 0, lower 1,200", found
+assert found[2] == "Never compared: A4 (1,300 labels).", found
