@@ -25,7 +25,7 @@ pub data Finding {
   score: Score,
   pairs: List<ConfusedPair>,  // The costliest, in order.
   pair_count: Size,
-  by_analyst: Comparison? = none,  // None unless it was asked for.
+  by_analyst: Comparison?,  // None unless it was asked for.
 }
 
 pub data Analysis { threshold: Threshold, findings: List<Finding>, agenda: Agenda }
@@ -63,17 +63,24 @@ pub fn Analysis.new(
     )
   }
 
+  // The analysts are compared just when that's asked for, and on each finding's own question.
+  claim every at, finding in result.findings {
+    if finding.by_analyst is some(comparison) {
+      with_analysts
+        and analysts.is_comparison_of(comparison, submissions, at, questions[at].kind.measure)
+    } else {
+      not with_analysts
+    }
+  }
+
   codings = List.filled_by(
     questions.size,
     at => scoring.coding(submissions, at, questions[at].kind.measure),
   )
   findings = List.filled_by(questions.size, at => {
-    var finding = examine(questions[at], codings[at], submissions, top)
-    if with_analysts {
-      finding.by_analyst = Comparison(submissions, at, questions[at].kind, top)
-    }
-
-    finding
+    question = questions[at]
+    by_analyst = if with_analysts { Comparison(submissions, at, question.kind, top) } else { none }
+    examine(question, codings[at], submissions, top, by_analyst)
   })
 
   Analysis { threshold, findings, agenda: Agenda(questions, codings, submissions, top) }
@@ -114,17 +121,31 @@ spec fn is_true_merge(
   }
 }
 
-fn examine(question: Question, coding: Coding, submissions: [Submission], top: Top) -> Finding {
+fn examine(
+  question: Question,
+  coding: Coding,
+  submissions: [Submission],
+  top: Top,
+  take by_analyst: Comparison?,
+) -> Finding {
   claim (result.score is :alpha(_)) == scoring.has_variation(coding.units)
   claim identical(result.question, question) and result.compared == coding.units.size
   claim scoring.is_score_of(result.score, coding.measure, coding.units)
   claim has_true_merges(result.pairs, question.categories, coding.measure, coding.units)
+  claim result.by_analyst == by_analyst
 
   confusions = Alpha.confusions(coding.measure, coding.units)
   pairs = shortlist(coding.measure, confusions, top)
     .map(confusion => confused_pair(confusion, question, coding, submissions))
   score = Score.of_units(coding.measure, coding.units)
-  Finding { question, compared: coding.units.size, score, pairs, pair_count: confusions.size }
+  Finding {
+    question,
+    compared: coding.units.size,
+    score,
+    pairs,
+    pair_count: confusions.size,
+    by_analyst,
+  }
 }
 
 fn confused_pair(

@@ -1,7 +1,7 @@
 // How each analyst's labels compare with their colleagues', on one question. Analysts are only
 // known here by their positions, so their names can't change a number or an order.
 import graph
-import ./alpha { Label, Unit }
+import ./alpha { Label, Measure }
 import ./codebook { Kind }
 import ./habits { Difference, Habit }
 import ./labels { Submission }
@@ -36,15 +36,66 @@ pub fn Comparison.new(
   kind: Kind,
   top: Int,
 ) -> Comparison {
+  require top >= 1
+
+  claim is_comparison_of(result, submissions, question, kind.measure)
+
+  claim result.standings.size == min(top, result.compared_count)
+
+  // The counts are true, and each analyst is on the right side of the table.
+  spec given = submissions.map(submission => panel(submission, question))
+  claim every standing in result.standings {
+    is_tally_of(standing.tally, given) and standing.tally.compared > 0
+  }
+
+  claim every tally in result.never_compared { is_tally_of(tally, given) and tally.compared == 0 }
+
+  // Nobody's work goes unchecked without our being told, and only `top` keeps anyone else out.
+  claim every opinions in given {
+    every opinion in opinions {
+      if times_compared(given, opinion.who) == 0 {
+        any tally in result.never_compared { tally.who == opinion.who }
+      } else {
+        result.compared_count > top
+          or any standing in result.standings { standing.tally.who == opinion.who }
+      }
+    }
+  }
+
   panels = submissions.map(submission => panel(submission, question))
   everyone = tallies(panels)
   compared = everyone.filter(tally => tally.compared > 0)
   Comparison {
-    standings: ranked(compared).first_items(top).map(tally => standing(tally, panels, kind)),
+    standings: ranked(compared)
+      .first_items(top)
+      .map(tally => standing(tally, submissions, question, panels, kind)),
     compared_count: compared.size,
     never_compared: everyone.filter(tally => tally.compared == 0),
     teams: teams(panels, compared.map(tally => tally.who)),
   }
+}
+
+pub spec fn is_comparison_of(
+  comparison: Comparison,
+  submissions: [Submission],
+  question: Size,
+  measure: Measure,
+) -> Bool {
+  every standing in comparison.standings {
+    is_true_without(standing, submissions, question, measure)
+  }
+}
+
+// **Without an analyst.** Left and the score are those of the question's compared labels, once that
+// analyst's rows are deleted.
+spec fn is_true_without(
+  standing: Standing,
+  submissions: [Submission],
+  question: Size,
+  measure: Measure,
+) -> Bool {
+  compared = scoring.comparable(scoring.without(submissions, standing.tally.who), question)
+  standing.left == compared.size and scoring.is_score_of(standing.score_without, measure, compared)
 }
 
 // The labels that one submission has for the question, and who gave each. Blanks are left out.
@@ -52,19 +103,76 @@ type Panel = List<Opinion>
 data Opinion { who: Analyst, label: Label }
 
 fn panel(submission: Submission, question: Size) -> Panel {
+  claim every opinion: Opinion {
+    result.count(each => each == opinion) == submission.readings.count(
+      reading => reading.who == opinion.who and reading.answers[question] == opinion.label
+    )
+  }
+
   submission.readings.filter_map(reading => Opinion {
     who: reading.who,
     label: try reading.answers[question],
   })
 }
 
+spec fn is_tally_of(tally: Tally, panels: [Panel]) -> Bool {
+  tally.labelled == times_labelled(panels, tally.who)
+    and tally.compared == times_compared(panels, tally.who)
+    and tally.differed == times_differed(panels, tally.who)
+}
+
+spec fn times_labelled(panels: [Panel], who: Analyst) -> Int {
+  panels.sum(opinions => opinions.count(own => own.who == who))
+}
+
+spec fn times_compared(panels: [Panel], who: Analyst) -> Int {
+  panels.sum(opinions => opinions.count(own => own.who == who and opinions.size >= 2))
+}
+
+spec fn times_differed(panels: [Panel], who: Analyst) -> Int {
+  panels.sum(
+    opinions => opinions.count(
+      own => own.who == who and opinions.any(other => other.label != own.label)
+    )
+  )
+}
+
 // Everyone who gave a label, in file order.
 fn tallies(panels: [Panel]) -> List<Tally> {
+  claim every tally in result { is_tally_of(tally, panels) }
+  claim every opinions in panels {
+    every opinion in opinions {
+      any tally in result { tally.who == opinion.who }
+    }
+  }
+
   var found = Map<Analyst, Tally>()
-  for opinions in panels {
+  for done, opinions in panels {
+    invariant every who: Analyst {
+      tally = found.get(who) else Tally { who }
+      tally.who == who and is_tally_of(tally, panels[..done])
+    }
+
+    invariant every earlier in panels[..done] {
+      every opinion in earlier { found.has(opinion.who) }
+    }
+
     // If any two labels differ, then each of them differs from some other.
     is_split = opinions.any(opinion => opinion.label != opinions[0].label)
-    for opinion in opinions {
+    prove every own in opinions { is_split == opinions.any(other => other.label != own.label) }
+    spec had = found
+    for at, opinion in opinions {
+      invariant every who: Analyst {
+        was = had.get(who) else Tally { who }
+        now = found.get(who) else Tally { who }
+        added = opinions[..at].count(own => own.who == who)
+        now.who == who
+          and now.labelled == was.labelled + added
+          and now.compared == was.compared + (if opinions.size >= 2 { added } else { 0 })
+          and now.differed == was.differed + (if is_split { added } else { 0 })
+          and found.has(who) == (had.has(who) or added > 0)
+      }
+
       edit tally = found.get_or_insert(opinion.who, Tally { who: opinion.who })
       tally.labelled += 1
       if opinions.size >= 2 { tally.compared += 1 }
@@ -87,20 +195,22 @@ fn ranks_above(a: Tally, b: Tally) -> Bool {
   (a.differed * b.compared, a.compared) > (b.differed * a.compared, b.compared)
 }
 
-fn standing(tally: Tally, panels: [Panel], kind: Kind) -> Standing {
-  units = panels.filter_map(opinions => unit_without(opinions, tally.who))
+fn standing(
+  tally: Tally,
+  submissions: [Submission],
+  question: Size,
+  panels: [Panel],
+  kind: Kind,
+) -> Standing {
+  claim result.tally == tally and is_true_without(result, submissions, question, kind.measure)
+
+  units = scoring.units_without(submissions, question, tally.who)
   Standing {
     tally,
     left: units.size,
     score_without: Score.of_units(kind.measure, units),
     habit: habits.find(kind, panels.flat_map(opinions => differences(opinions, tally.who))),
   }
-}
-
-fn unit_without(opinions: Panel, absent: Analyst) -> Unit? {
-  given = opinions.filter(opinion => opinion.who != absent).map(opinion => copy opinion.label)
-  if given.size < 2 { return none }
-  given
 }
 
 fn differences(opinions: Panel, who: Analyst) -> List<Difference> {

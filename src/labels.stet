@@ -62,6 +62,14 @@ pub fn read(text: Str, questions: [Question]) -> Labels {
     }
   }
 
+  // Each analyst has one position, which all of their rows have, and nobody else's do.
+  claim if succeeds {
+    result.analysts.all_distinct(name => spelling.key(name))
+      and every submission in result.submissions {
+        every reading in submission.readings { is_listed(reading, result.analysts) }
+      }
+  }
+
   file = Sheet.read(text)
   id_at = file.column(codebook.submission_column)
   analyst_at = file.column(codebook.analyst_column)
@@ -101,6 +109,10 @@ pub fn read(text: Str, questions: [Question]) -> Labels {
 
     invariant every a in file.rows[..done] {
       every b in file.rows[..done] { not lost_zeros_between(a, b, id_at) }
+    }
+
+    invariant every _, gathered in submissions {
+      every reading in gathered.readings { is_listed(reading, analysts.names) }
     }
 
     id = row.cells[id_at]
@@ -151,6 +163,11 @@ fn refuse_hidden_rows(file: Sheet, analyst_at: Size, answers_at: [Size], questio
   } else {
     column == analyst_at and not value.is_empty() and analysts.has(spelling.key(value))
   })
+}
+
+spec fn is_listed(reading: Reading, analysts: [Text]) -> Bool {
+  reading.who < analysts.size
+    and spelling.key(analysts[reading.who]) == spelling.key(reading.analyst)
 }
 
 spec fn has_no_repeats(file: Sheet) -> Bool {

@@ -2,6 +2,7 @@
 import ./alpha { Alpha, Coding, Label, Measure, Unit }
 import ./labels { Reading, Submission }
 import ./ratio { Ratio, Thousandths }
+import ./roster { Analyst }
 
 pub type Threshold = Thousandths where 0 < it <= 1, "has to be above 0, and at most 1"
 
@@ -34,6 +35,33 @@ pub fn units(submissions: [Submission], question: Size) -> List<Unit> {
   claim result == comparable(submissions, question)
 
   submissions.filter_map(submission => unit(submission, question))
+}
+
+// The units that would be left if an analyst's rows were deleted.
+pub fn units_without(submissions: [Submission], question: Size, absent: Analyst) -> List<Unit> {
+  claim result == comparable(without(submissions, absent), question)
+
+  submissions.filter_map(submission => unit_without(submission, question, absent))
+}
+
+fn unit_without(submission: Submission, question: Size, absent: Analyst) -> Unit? {
+  spec left = filled_in(submission.readings.filter(reading => reading.who != absent), question)
+  claim if result is some(compared) { compared == left } else { left.size < 2 }
+
+  given = submission.readings.filter_map(reading => {
+    if reading.who == absent { return none }
+    reading.answers[question]
+  })
+
+  if given.size < 2 { return none }
+  given
+}
+
+pub spec fn without(submissions: [Submission], absent: Analyst) -> [Submission] {
+  submissions.map(each => Submission {
+    ..each,
+    readings: each.readings.filter(reading => reading.who != absent),
+  })
 }
 
 // All that Python is told about a question.
