@@ -68,6 +68,9 @@ pub fn Analysis.new(
     if finding.by_analyst is some(comparison) {
       with_analysts
         and analysts.is_comparison_of(comparison, submissions, at, questions[at].kind.measure)
+        and any Comparison.new(given, question, _, shown) returned made {
+          given == submissions and question == at and shown == top and made == comparison
+        }
     } else {
       not with_analysts
     }
