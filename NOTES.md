@@ -1,7 +1,7 @@
 # Notes
 
 ## Open questions about the spec
-None.
+- What if two names that `--same` joins both have a row for one submission? The ticket doesn't say. Keeping both rows would compare the analyst with themselves, and dropping one would lose a label and change alpha, so the run is refused (rule 6). Like any second row, it's refused even if it's blank or answers other questions. To go on, someone has to remove a row, or leave out that join.
 
 ## Rules that must always hold
 1. A blank label never counts as agreement or disagreement.
@@ -9,10 +9,12 @@ None.
 3. When everyone uses only one category, the score is undefined and the question isn't passed.
 4. A score is Krippendorff's alpha, exactly, by the measure that suits the question. Rounding never passes or fails a question.
 5. The score shown for a merge is the one we'd get by relabelling the submissions and running the command again.
-6. No label is dropped or guessed at, and nobody is compared with themselves. A file that would need that is refused.
+6. No label is dropped or guessed at, and nobody is compared with themselves. A file that would need that is refused, and so is a `--same` that would.
 7. A file with two all-digit ids that differ only in leading zeros never gets a report.
-8. An analyst's Left and Alpha without are exactly what we'd get by deleting that analyst's rows and running the command again.
+8. An analyst's Left and Alpha without are exactly what we'd get by deleting that analyst's rows, under all of their names, and running the command again without the joins of those names.
 9. Renaming analysts changes only the names in the sections by analyst, and no number or order.
+10. In any report, each question's alpha is the same with `--same` as without it.
+11. In any report, a joined analyst's Labelled is the sum of what their names had.
 
 ## Other rules that a user would notice
 - Scores and costs are shown rounded down to three places, so 0.7996 shows as 0.799 and can't look like a pass. Other tools may differ in the last digit. Each score's exact fraction is shown too.
@@ -26,13 +28,15 @@ None.
 - A cell with only spaces, invisible marks or semicolons is blank. A category repeated in a cell counts once. Empty rows are skipped.
 - A cell that spans lines is refused only when it reads like rows: one of its lines has a category, an analyst who has another row, or in the codebook a kind, just where its commas would put one. A real note that happens to do that has to be reworded, and a row with none of those inside the quotes can still be lost.
 - A row with no submission, no analyst or the wrong number of cells is refused. Only the first mistake in the files is reported, with its line.
+- A second row under a joined name is one of those mistakes. Its refusal has both names and both lines.
+- Each name in a `--same` has to be on a row, even a blank one, and even if it's joined to itself or only links two others. The first that isn't is reported, ahead of any mistake in a row's id, analyst or labels. A side of the `=` with only spaces or invisible marks has no name.
 - A column of labels that isn't in the codebook isn't scored, and the report names it.
 - If everyone gives the same set of categories to a multiple question, its score is undefined too.
 - In a multiple question, what only one analyst gave is confused with what only the other gave. If one set just adds to the other, each added category is confused with each shared one. So those pairs' costs can overlap, while with one category each they add up to 1 minus alpha.
 - On a scale, only neighbouring steps can be merged. The list has the `--top` costliest pairs and the `--top` costliest neighbours, so it can be longer than `--top`.
 - Questions are listed with undefined scores first, and then from the lowest score shown. Tied questions and pairs keep the codebook's order, and tied submissions the labels file's.
 - Submissions to discuss are ranked on all questions, including those that passed.
-- In the sections by analyst, each is shown as spelled on their first row in the labels file, even if that row's labels are blank. "File order" is the order of those rows, and is the same for every question. The submissions to discuss have each row's own spelling.
+- In the sections by analyst, each is shown as spelled on their first row in the labels file, under any of their names, even if that row's labels are blank. "File order" is the order of those rows, and is the same for every question. The submissions to discuss have each row's own spelling.
 - Analysts with the same share of differences, unrounded, go by the higher Compared, and then by file order. Those never compared, and a team's members, are in file order, and teams go by their first member.
 - Tied habits go by the codebook's order: for a swap, of the analyst's own category, and then of the colleague's. A multiple question's habit leaves out "adds" or "omits" if it never happened.
 - A question's section has no table if nobody was compared, and just "No labels." if nobody labelled it. An analyst with only blanks for a question isn't in its section.
