@@ -1,5 +1,6 @@
 // The analysts' labels: a row for each time that someone read a submission, and a column for each
 // question.
+import ./aliases { Aliases, Person }
 import ./alpha { Category, Label }
 import ./codebook { Question }
 import ./numbering { Numbering }
@@ -22,17 +23,17 @@ pub data Labels {
   ignored_columns: List<Text>,
 }
 
-pub fn read(text: Str, questions: [Question]) -> Labels {
-  // **Nobody is compared with themselves.**
+pub fn read(text: Str, questions: [Question], same: Aliases = Aliases([])) -> Labels {
+  // **Nobody is compared with themselves,** under any of their names.
   claim if succeeds {
     every submission in result.submissions {
-      submission.readings.all_distinct(reading => spelling.key(reading.analyst))
+      submission.readings.all_distinct(reading => same.person(reading.analyst))
     }
   }
 
   // Nor does a second row get in under some other name.
   claim if succeeds {
-    every Sheet.read(_) returned table_read { has_no_repeats(table_read) }
+    every Sheet.read(_) returned table_read { has_no_repeats(table_read, same) }
   }
 
   // **Leading zeros.** No number is written in two ways, which would split its submission.
@@ -64,9 +65,9 @@ pub fn read(text: Str, questions: [Question]) -> Labels {
 
   // Each analyst has one position, which all of their rows have, and nobody else's do.
   claim if succeeds {
-    result.analysts.all_distinct(name => spelling.key(name))
+    result.analysts.all_distinct(name => same.person(name))
       and every submission in result.submissions {
-        every reading in submission.readings { is_listed(reading, result.analysts) }
+        every reading in submission.readings { is_listed(reading, result.analysts, same) }
       }
   }
 
@@ -76,24 +77,24 @@ pub fn read(text: Str, questions: [Question]) -> Labels {
   answers_at = questions.map(question => file.column(question.name))
   refuse_hidden_rows(file, analyst_at, answers_at, questions)
 
-  var submissions = Map<Text, Submission>(), lines = Map<(Text, Text), Int>(), numbers = Numbering()
-  var analysts = Roster()
+  var submissions = Map<Text, Submission>(), first_rows = Map<(Text, Person), Size>()
+  var numbers = Numbering(), analysts = Roster(same)
   for done, row in file.rows {
     invariant submissions.values().sum(submission => submission.readings.size) == done
     invariant every id_key, gathered in submissions {
-      gathered.readings.all_distinct(reading => spelling.key(reading.analyst))
+      gathered.readings.all_distinct(reading => same.person(reading.analyst))
         and every reading in gathered.readings {
-          lines.has((id_key, spelling.key(reading.analyst)))
+          first_rows.has((id_key, same.person(reading.analyst)))
         }
     }
 
     invariant file.rows[..done].all_distinct(
-      each => (key_at(each, id_at), key_at(each, analyst_at))
+      each => (key_at(each, id_at), person_at(each, analyst_at, same))
     )
     invariant every earlier in file.rows[..done] {
       key_at(earlier, id_at) is some(id_key)
-        and key_at(earlier, analyst_at) is some(analyst_key)
-        and lines.has((id_key, analyst_key))
+        and person_at(earlier, analyst_at, same) is some(person)
+        and first_rows.has((id_key, person))
     }
 
     invariant every id_key, gathered in submissions { id_key == spelling.key(gathered.id) }
@@ -112,7 +113,7 @@ pub fn read(text: Str, questions: [Question]) -> Labels {
     }
 
     invariant every _, gathered in submissions {
-      every reading in gathered.readings { is_listed(reading, analysts.names) }
+      every reading in gathered.readings { is_listed(reading, analysts.names, same) }
     }
 
     id = row.cells[id_at]
@@ -121,12 +122,10 @@ pub fn read(text: Str, questions: [Question]) -> Labels {
     if analyst.is_empty() { fail row.problem("the analyst is blank") }
 
     // A second row would have the analyst agreeing with themselves.
-    key = (spelling.key(id), spelling.key(analyst))
-    if lines.get(key) is some(line) {
-      fail row.problem("{analyst} already labelled {id}, on line {line}")
-    }
+    key = (spelling.key(id), same.person(analyst))
+    if first_rows.get(key) is some(first) { fail second_row(file.rows[first], row, id, analyst_at) }
 
-    lines[key] = row.line
+    first_rows[key] = done
     numbers.add(key.0, row)
     who = analysts.enrol(analyst, key.1)
     answers = read_answers(row, answers_at, questions)
@@ -155,6 +154,17 @@ pub fn read(text: Str, questions: [Question]) -> Labels {
   Labels { submissions: submissions.values(), analysts: analysts.names, ignored_columns }
 }
 
+fn second_row(first: Row, second: Row, id: Str, analyst_at: Size) -> sheet.Problem {
+  first_name = first.cells[analyst_at]
+  name = second.cells[analyst_at]
+  var message = "{name} already labelled {id}, on line {first.line}"
+  if spelling.key(name) != spelling.key(first_name) {
+    message += ", as {first_name}, since --same joins those names"
+  }
+
+  second.problem(message)
+}
+
 // A row that's inside quotes gives itself away by a label, or by an analyst who has other rows.
 fn refuse_hidden_rows(file: Sheet, analyst_at: Size, answers_at: [Size], questions: [Question]) {
   analysts = Set.of(file.rows.map(row => spelling.key(row.cells[analyst_at])))
@@ -165,15 +175,14 @@ fn refuse_hidden_rows(file: Sheet, analyst_at: Size, answers_at: [Size], questio
   })
 }
 
-spec fn is_listed(reading: Reading, analysts: [Text]) -> Bool {
-  reading.who < analysts.size
-    and spelling.key(analysts[reading.who]) == spelling.key(reading.analyst)
+spec fn is_listed(reading: Reading, analysts: [Text], same: Aliases) -> Bool {
+  reading.who < analysts.size and same.person(analysts[reading.who]) == same.person(reading.analyst)
 }
 
-spec fn has_no_repeats(file: Sheet) -> Bool {
+spec fn has_no_repeats(file: Sheet, same: Aliases) -> Bool {
   id_at = file.column(codebook.submission_column) catch _ { return false }
   analyst_at = file.column(codebook.analyst_column) catch _ { return false }
-  file.rows.all_distinct(row => (key_at(row, id_at), key_at(row, analyst_at)))
+  file.rows.all_distinct(row => (key_at(row, id_at), person_at(row, analyst_at, same)))
 }
 
 spec fn has_no_lost_zeros(file: Sheet) -> Bool {
@@ -191,6 +200,10 @@ spec fn lost_zeros_between(a: Row, b: Row, id_at: Size) -> Bool {
 
 spec fn key_at(row: Row, column: Size) -> Text? {
   row.cells.get(column).map(cell => spelling.key(cell))
+}
+
+spec fn person_at(row: Row, column: Size, same: Aliases) -> Person? {
+  row.cells.get(column).map(cell => same.person(cell))
 }
 
 spec fn has_row(submission: Submission, row: Row, file: Sheet, questions: [Question]) -> Bool {

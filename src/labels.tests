@@ -1,14 +1,18 @@
 import random
+import ./aliases { Join }
 import ./sheet { Problem }
 
-fn read_file(text: Str) -> Labels {
+fn read_file(text: Str, joins: [Join] = []) -> Labels {
   read(
     text,
     codebook.read("question,kind,categories\nsupport,ordered,no;yes\ntopics,multiple,a;b;c"),
+    Aliases(joins),
   )
 }
 
-fn read_rows(rows: Str) -> Labels { read_file("submission,analyst,support,topics\n{rows}") }
+fn read_rows(rows: Str, joins: [Join] = []) -> Labels {
+  read_file("submission,analyst,support,topics\n{rows}", joins)
+}
 
 test "rows are gathered by submission, wherever they are in the file" {
   expect read_rows("S1,Ann,yes,a\nS2,Ann,no,\ns1,Bo,,b\n").submissions == [
@@ -28,6 +32,35 @@ test "analysts keep the order and the spelling of their first rows, even blank o
   expect found.analysts == ["Zoe", "mia  lee", "Ann"]
   expect found.submissions.map(each => each.readings.map(reading => reading.who))
     == [[0, 2, 1], [1, 0]]
+}
+
+const finn: List<Join> = [Join { first: "Finn", second: "F. Walsh" }]
+
+test "joined names are one analyst, whose place and spelling come from their first row" {
+  found = read_rows("S1,f. walsh,,\nS2,Ann,no,\nS2,Finn,no,\nS3,Bo,no,\nS3,F. Walsh,no,", finn)
+  expect found.analysts == ["f. walsh", "Ann", "Bo"]
+  expect found.submissions.flat_map(each => each.readings.map(row => "{row.who} {row.analyst}"))
+    == ["0 f. walsh", "1 Ann", "0 Finn", "2 Bo", "0 F. Walsh"]
+}
+
+test "a second row under a joined name is refused, even if it's blank or answers another question" {
+  (first, second) = (each("no,", ","), each("no,", "yes,", ",a", ","))
+  expect read_rows("S1,Finn,{first}\nS1,Ann,no,\ns1,F. Walsh,{second}", finn) fails Problem {
+    line: 4,
+    message: "F. Walsh already labelled s1, on line 2, as Finn, since --same joins those names",
+  }
+}
+
+test "a second row isn't blamed on --same if it has the first one's name" {
+  expect read_rows("S1,Finn,no,\nS2,F. Walsh,no,\nS1,FINN,no,", finn) fails Problem {
+    line: 4,
+    message: "FINN already labelled S1, on line 2",
+  }
+}
+
+test "a second row under a joined name is refused in its turn, among a file's other mistakes" {
+  expect read_rows("1,Finn,no,\n2,Ann,yse,\n1,F. Walsh,no,", finn) fails Problem { line: 3, .. }
+  expect read_rows("1,Finn,no,\n1,F. Walsh,no,\n2,Ann,yse,", finn) fails Problem { line: 3, .. }
 }
 
 test "a cell of spaces or separators is blank" {

@@ -4,6 +4,7 @@
 import cli
 import io
 import system
+import ./aliases { Aliases, Join }
 import ./analysis { Analysis, Top }
 import ./codebook
 import ./labels
@@ -19,6 +20,7 @@ data Options {
   threshold: Threshold = 0.8,  // the lowest alpha that passes
   top: Top = 5,  // how many entries each ranked list shows
   analysts: Bool,  // also show how each analyst compares with the others
+  same: List<Join>,  // count two names as one analyst; can be given many times
 }
 
 Options is cli.Cli {
@@ -26,7 +28,8 @@ Options is cli.Cli {
   labels as "LABELS",
   threshold as "--threshold ALPHA",
   top as "--top N",
-  analysts as "--analysts"
+  analysts as "--analysts",
+  same as "--same NAME=NAME"
 }
 
 type Failure = bad_input(Text) | output_lost(Text)
@@ -47,7 +50,7 @@ fn run(options: Options) -> Bool {
     }
   }
 
-  claim before labels.read(text, _) {
+  claim before labels.read(text, _, _) {
     any io.read_text(path, _) returned contents {
       path == options.labels.path() and contents == text
     }
@@ -56,7 +59,7 @@ fn run(options: Options) -> Bool {
   // What's analysed is what the files were read as, and what's reported is that analysis.
   claim before Analysis.new(asked, labelled, threshold, top, with_analysts) {
     any codebook.read(_) returned listed { identical(listed, asked) }
-      and any labels.read(_, known) returned given {
+      and any labels.read(_, known, _) returned given {
         identical(known, asked) and given.submissions == labelled
       }
       and threshold == options.threshold
@@ -78,7 +81,8 @@ fn run(options: Options) -> Bool {
   }
 
   questions = load(options.codebook, text => codebook.read(text))
-  read = load(options.labels, text => labels.read(text, questions))
+  same = Aliases(options.same)
+  read = load(options.labels, text => labels.read(text, questions, same))
   found = Analysis(questions, read.submissions, options.threshold, options.top, options.analysts)
   io.write_stdout(report.text(read, found)) catch e {
     fail Failure.output_lost("the report is incomplete: {e.text()}")

@@ -758,3 +758,25 @@ fn sections_with_suffix(suffix: Str) -> Text {
   report = run_command("book.csv rows.csv --analysts --top 2").stdout
   report.split_text("\n\n").last() else panic("a report has sections")
 }
+
+test "--same can't have an analyst compared with themselves, even through a third name"
+    with scenarios {
+  with_tool(() => {
+    rows = "1,Ann,a 1,Bo,a 2,Ann,b 2,Bo,b 3,Cy,a"
+    expect run_rows(rows).exit_code == 0
+    for options in ["--same Ann=Bo", "--same Ann=Cy --same Bo=Cy --analysts"] {
+      expect run_rows(rows, options) == refusal(
+        "rows.csv, line 3: Bo already labelled 1, on line 2, as Ann, since --same joins those names"
+      )
+    }
+  })
+}
+
+test "a --same that isn't two names with one = between them is refused" with scenarios {
+  value = each("Finn=F. Walsh=Finn", "Finn= ", "=Finn", "Finn", "")
+  with_tool(() => {
+    result = run_rows("1,Finn,a", "--analysts --same '{value}'")
+    expect result.exit_code == 2 and result.stdout == ""
+    expect result.stderr.contains("--same must be two names with one = between them")
+  })
+}
