@@ -1,6 +1,6 @@
 // The analysts' labels: a row for each time that someone read a submission, and a column for each
 // question.
-import ./aliases { Aliases, Person }
+import ./aliases { Aliases, Join, Person }
 import ./alpha { Category, Label }
 import ./codebook { Question }
 import ./numbering { Numbering }
@@ -22,6 +22,9 @@ pub data Labels {
   analysts: List<Text>,  // Each Analyst's name, as it's spelled on their first row.
   ignored_columns: List<Text>,
 }
+
+// A name that --same gives, as it was typed, and that no row has.
+pub data UnknownAnalyst { name: Text }
 
 pub fn read(text: Str, questions: [Question], same: Aliases = Aliases([])) -> Labels {
   // **Nobody is compared with themselves,** under any of their names.
@@ -75,7 +78,9 @@ pub fn read(text: Str, questions: [Question], same: Aliases = Aliases([])) -> La
   id_at = file.column(codebook.submission_column)
   analyst_at = file.column(codebook.analyst_column)
   answers_at = questions.map(question => file.column(question.name))
-  refuse_hidden_rows(file, analyst_at, answers_at, questions)
+  name_keys = Set.of(file.rows.map(row => spelling.key(row.cells[analyst_at])))
+  refuse_hidden_rows(file, analyst_at, answers_at, questions, name_keys)
+  refuse_unknown_analysts(same.joins, name_keys)
 
   var submissions = Map<Text, Submission>(), first_rows = Map<(Text, Person), Size>()
   var numbers = Numbering(), analysts = Roster(same)
@@ -166,13 +171,25 @@ fn second_row(first: Row, second: Row, id: Str, analyst_at: Size) -> sheet.Probl
 }
 
 // A row that's inside quotes gives itself away by a label, or by an analyst who has other rows.
-fn refuse_hidden_rows(file: Sheet, analyst_at: Size, answers_at: [Size], questions: [Question]) {
-  analysts = Set.of(file.rows.map(row => spelling.key(row.cells[analyst_at])))
+fn refuse_hidden_rows(
+  file: Sheet,
+  analyst_at: Size,
+  answers_at: [Size],
+  questions: [Question],
+  name_keys: Set<Text>,
+) {
   file.refuse_hidden_rows((column, value) => if answers_at.find(column) is some(at) {
     sheet.items(value).any(name => questions[at].category(name) is not none)
   } else {
-    column == analyst_at and not value.is_empty() and analysts.has(spelling.key(value))
+    column == analyst_at and not value.is_empty() and name_keys.has(spelling.key(value))
   })
+}
+
+fn refuse_unknown_analysts(joins: [Join], name_keys: Set<Text>) {
+  for join in joins {
+    if not name_keys.has(spelling.key(join.first)) { fail UnknownAnalyst { name: join.first } }
+    if not name_keys.has(spelling.key(join.second)) { fail UnknownAnalyst { name: join.second } }
+  }
 }
 
 spec fn is_listed(reading: Reading, analysts: [Text], same: Aliases) -> Bool {

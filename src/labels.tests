@@ -1,5 +1,4 @@
 import random
-import ./aliases { Join }
 import ./sheet { Problem }
 
 fn read_file(text: Str, joins: [Join] = []) -> Labels {
@@ -61,6 +60,11 @@ test "a second row isn't blamed on --same if it has the first one's name" {
 test "a second row under a joined name is refused in its turn, among a file's other mistakes" {
   expect read_rows("1,Finn,no,\n2,Ann,yse,\n1,F. Walsh,no,", finn) fails Problem { line: 3, .. }
   expect read_rows("1,Finn,no,\n1,F. Walsh,no,\n2,Ann,yse,", finn) fails Problem { line: 3, .. }
+}
+
+test "a joined name that's on no row is refused, ahead of the mistakes in the rows" {
+  expect read_rows("1,Finn,yse,\n1,Finn,no,", finn) fails UnknownAnalyst { name: "F. Walsh" }
+  expect read_rows("", finn) fails UnknownAnalyst { name: "Finn" }
 }
 
 test "a cell of spaces or separators is blank" {
@@ -272,7 +276,7 @@ test "a hidden row with no label is refused if its analyst has another row, howe
 
 // Reads both files, and returns each submission's answers, or the line that was refused.
 fn outcome(book: Str, rows: Str) -> Text {
-  found = read(rows, codebook.read(book)) catch e { return "line {e.line}" }
+  found = read(rows, codebook.read(book)) catch Problem(problem) { return "line {problem.line}" }
   answers = found.submissions.map(each => each.readings.map(reading => reading.answers[0] else []))
   "{answers}, and {found.ignored_columns.size} ignored"
 }

@@ -34,10 +34,17 @@ Options is cli.Cli {
 
 type Failure = bad_input(Text) | output_lost(Text)
 
-fn load<T: Owned>(file: cli.File, parse: fn(Str) -> T fails sheet.Problem) -> T {
+fn load<T: Owned>(
+  file: cli.File,
+  parse: fn(Str) -> T fails sheet.Problem | labels.UnknownAnalyst,
+) -> T {
   text = io.read_text(file.path()) catch e { fail Failure.bad_input(e.unquoted()) }
   parse(text) catch e {
-    fail Failure.bad_input("{file.text()}, line {e.line}: {e.message}")
+    fail Failure.bad_input(match e {
+      sheet.Problem(problem) => "{file.text()}, line {problem.line}: {problem.message}"
+      labels.UnknownAnalyst(unknown) =>
+        "--same names \"{unknown.name}\", who is on no row of {file.text()}"
+    })
   }
 }
 

@@ -780,3 +780,24 @@ test "a --same that isn't two names with one = between them is refused" with sce
     expect result.stderr.contains("--same must be two names with one = between them")
   })
 }
+
+test "a joined name that's on no row is shown as it was typed, wherever it's given" with scenarios {
+  options = each(
+    "--same ' F.  WELSH =Finn'",
+    "--same 'Finn= F.  WELSH ' --analysts",
+    "--same 'F.  WELSH=f. welsh'",
+    "--same Finn=Gus --same 'Ann=F.  WELSH' --same 'F.  WELSH=Finn'",
+  )
+  with_tool(() => {
+    expect run_rows("1,Finn,a 1,Ann,a 2,Gus,", options)
+      == refusal("--same names \"F.  WELSH\", who is on no row of rows.csv")
+  })
+}
+
+test "only the analysts' column can give a joined name a row" with scenarios {
+  name = each("analyst", "S1", "a")
+  with_tool(() => {
+    expect run_rows("S1,Finn,a", "--same Finn={name}")
+      == refusal("--same names \"{name}\", who is on no row of rows.csv")
+  })
+}
