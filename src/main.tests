@@ -801,3 +801,170 @@ test "only the analysts' column can give a joined name a row" with scenarios {
       == refusal("--same names \"{name}\", who is on no row of rows.csv")
   })
 }
+
+const support_scale = "support,ordered,oppose; neutral; support"
+
+const two_finns = """
+  submission,analyst,support
+  S1,Ann,oppose
+  S1,Finn,neutral
+  S2,Bob,neutral
+  S2,Finn,support
+  S3,Ann,oppose
+  S3,F. Walsh,neutral
+  S4,Bob,support
+  S4,F. Walsh,support
+  S5,Ann,oppose
+  S5,Bob,oppose
+  S6,Ann,support
+  S6,Bob,support
+  S7,F. Walsh,oppose
+  """
+
+// The report on those rows, without its section by analyst.
+const two_finns_report = """
+  7 submissions, with 6 read more than once.
+
+  Question  Measure  Compared  Alpha  Result
+  support   ordinal         6  0.705  weak
+  0 of 1 question passed, with an alpha of at least 0.800.
+
+  support: alpha is exactly 79/112.
+    Confused pair       Cost  Alpha if merged        Seen in
+    oppose / neutral   0.178  0.685 (wouldn't pass)  S1, S3
+    neutral / support  0.116  0.312 (wouldn't pass)  S2
+
+  Submissions to discuss together, costliest first:
+    S2 (cost 0.116)
+      support: Bob [neutral], Finn [support]
+    S1 (cost 0.089)
+      support: Ann [oppose], Finn [neutral]
+    S3 (cost 0.089)
+      support: Ann [oppose], F. Walsh [neutral]
+
+  """
+
+test "joined names have one row, which is worked out from all of their labels" with scenarios {
+  section = """
+    support, by analyst:
+      Analyst  Labelled  Compared  Differed  Left  Alpha without           Habit
+      Finn            5         4         3     2  1.000 (would pass)      higher 3, lower 0
+      Ann             4         4         2     2  0.000 (wouldn't pass)   higher 0, lower 2
+      Bob             4         4         1     2  -0.500 (wouldn't pass)  higher 0, lower 1
+
+    """
+  expected = CommandResult { exit_code: 1, stdout: "{two_finns_report}\n{section}" }
+  expect_by_analyst(support_scale, two_finns, expected, "--same 'Finn=F. Walsh'")
+}
+
+test "joining a name to itself changes nothing" with scenarios {
+  section = """
+    support, by analyst:
+      Analyst   Labelled  Compared  Differed  Left  Alpha without           Habit
+      Finn             2         2         2     4  0.900 (would pass)      higher 2, lower 0
+      Ann              4         4         2     2  0.000 (wouldn't pass)   higher 0, lower 2
+      F. Walsh         3         2         1     4  0.708 (wouldn't pass)   higher 1, lower 0
+      Bob              4         4         1     2  -0.500 (wouldn't pass)  higher 0, lower 1
+
+    """
+  expected = CommandResult { exit_code: 1, stdout: "{two_finns_report}\n{section}" }
+  expect_by_analyst(support_scale, two_finns, expected, "--same Finn=FINN")
+}
+
+test "a join can link two teams, check a lone label, or add up those never compared"
+    with scenarios {
+  questions = "submitter,unordered,individual; business; NGO"
+  rows = """
+    submission,analyst,submitter
+    S1,Ann Lee,individual
+    S1,Bob,individual
+    S2,Ann Lee,business
+    S2,Bob,individual
+    S3,Di,NGO
+    S3,A. Lee,NGO
+    S4,Di,individual
+    S4,A. Lee,business
+    S5,Gus,NGO
+    S6,Robert,business
+    S7,G. Hall,individual
+    """
+  stdout = """
+    7 submissions, with 4 read more than once.
+
+    Question   Measure  Compared  Alpha  Result
+    submitter  nominal         4  0.300  weak
+    0 of 1 question passed, with an alpha of at least 0.800.
+
+    submitter: alpha is exactly 3/10.
+      Confused pair           Cost  Alpha if merged     Seen in
+      individual / business  0.700  1.000 (would pass)  S2, S4
+
+    Submissions to discuss together, costliest first:
+      S2 (cost 0.350)
+        submitter: Ann Lee [business], Bob [individual]
+      S4 (cost 0.350)
+        submitter: Di [individual], A. Lee [business]
+
+    submitter, by analyst:
+      Analyst  Labelled  Compared  Differed  Left  Alpha without              Habit
+      Ann Lee         4         4         2     0  undefined (wouldn't pass)  business instead of individual (2)
+      Bob             3         2         1     2  0.400 (wouldn't pass)      individual instead of business (1)
+      Di              2         2         1     2  0.000 (wouldn't pass)      individual instead of business (1)
+      Never compared: Gus (2 labels).
+
+    """
+  options = "--same 'A. Lee=Ann Lee' --same Bob=Robert --same 'G. Hall=Gus'"
+  expect_by_analyst(questions, rows, CommandResult { exit_code: 1, stdout }, options)
+}
+
+test "joins link up, and the spelling comes from the first row under any name" with scenarios {
+  questions = "topics,multiple,rent; bonds; pets"
+  rows = """
+    submission,analyst,topics
+    S1,Z. Ng,
+    S2,Bob,rent
+    S2,Zoe,rent; bonds
+    S3,Bob,pets; rent
+    S3,Zoe Ng,bonds; rent
+    S4,Bob,pets
+    S4,Zoe,pets
+    """
+  stdout = """
+    4 submissions, with 3 read more than once.
+
+    Question  Measure  Compared  Alpha  Result
+    topics    MASI            3  0.300  weak
+    0 of 1 question passed, with an alpha of at least 0.800.
+
+    topics: alpha is exactly 3/10.
+      Confused pair   Cost  Alpha if merged        Seen in
+      bonds / pets   0.400  0.583 (wouldn't pass)  S3
+      rent / bonds   0.300  0.642 (wouldn't pass)  S2
+
+    Submissions to discuss together, costliest first:
+      S3 (cost 0.400)
+        topics: Bob [rent; pets], Zoe Ng [rent; bonds]
+      S2 (cost 0.300)
+        topics: Bob [rent], Zoe [rent; bonds]
+
+    topics, by analyst:
+      Analyst  Labelled  Compared  Differed  Left  Alpha without              Habit
+      Z. Ng           3         3         2     0  undefined (wouldn't pass)  adds bonds (2), omits pets (1)
+      Bob             3         3         2     0  undefined (wouldn't pass)  adds pets (1), omits bonds (2)
+
+    """
+  options = "--same 'zoe = ZOE  NG' --same 'z. ng=Zoe Ng'"
+  expect_by_analyst(questions, rows, CommandResult { exit_code: 1, stdout }, options)
+}
+
+test "without --analysts, --same changes nothing in the report, and is still checked"
+    with scenarios {
+  with_tool(() => {
+    write_file("codebook.csv", "question,kind,categories\n{support_scale}\n")
+    write_file("labels.csv", two_finns)
+    expect run_command("codebook.csv labels.csv --same 'F. Walsh=Finn'")
+      == CommandResult { exit_code: 1, stdout: two_finns_report }
+    expect run_command("codebook.csv labels.csv --same 'Finn=F. Welsh'")
+      == refusal("--same names \"F. Welsh\", who is on no row of labels.csv")
+  })
+}
