@@ -34,24 +34,32 @@ test "the example's report" with scenarios {
 }
 
 test "the whole report matches the model's" (drawn: Drawn) with scenarios {
-  expect_model_report(drawn, each(Width.all))
+  expect_model_report(Consultation(drawn, each(Width.all)))
 }
 
 test "the whole report matches the model's, on a busy consultation" (seed: u64) with scenarios {
-  expect_model_report(Drawn.busy(seed), each(Width.all))
+  expect_model_report(Consultation(Drawn.busy(seed), each(Width.all)))
 }
 
 test "the whole report matches the model's, when few read each submission" (seed: u64)
     with scenarios {
-  expect_model_report(Drawn.busy(seed, most_readers: 2), each(Width.all))
+  expect_model_report(Consultation(Drawn.busy(seed, most_readers: 2), each(Width.all)))
 }
 
-fn expect_model_report(drawn: Drawn, width: Width) {
-  expected = Consultation(drawn, width)
+test "the whole report matches the model's, when --same joins each analyst's names" (
+  seeds: (u64, u64),
+) with scenarios {
+  var expected = Consultation(Drawn.busy(seeds.0, most_readers: each(2, 4)), :few)
+  joins = expected.vary_names(seeds.1)
+  expect_model_report(expected, joins)
+}
+
+fn expect_model_report(expected: Consultation, joins: Str = "") {
+  drawn = expected.drawn
   with_tool(() => {
     write_file("codebook.csv", expected.codebook())
     write_file("labels.csv", expected.labels())
-    command = "codebook.csv labels.csv --threshold {drawn.threshold} --top {drawn.top}"
+    command = "codebook.csv labels.csv --threshold {drawn.threshold} --top {drawn.top} {joins}"
     for with_analysts in [false, true] {
       result = run_command(if with_analysts { "{command} --analysts" } else { command })
       lines = result.stdout.lines().map(line => line.words().list().join(" "))
@@ -967,4 +975,39 @@ test "without --analysts, --same changes nothing in the report, and is still che
     expect run_command("codebook.csv labels.csv --same 'Finn=F. Welsh'")
       == refusal("--same names \"F. Welsh\", who is on no row of labels.csv")
   })
+}
+
+test "joins change no score, and a joined analyst's Labelled is the sum of their names'" (
+  seeds: (u64, u64),
+) with scenarios {
+  var drawn = Consultation(Drawn.busy(seeds.0, most_readers: 3), :few)
+  joins = drawn.vary_names(seeds.1)
+  with_tool(() => {
+    write_file("codebook.csv", drawn.codebook())
+    write_file("labels.csv", drawn.labels())
+    expect run_command("codebook.csv labels.csv {joins}") == run_command("codebook.csv labels.csv")
+
+    command = "codebook.csv labels.csv --analysts --top 99"
+    apart = labelled_in(run_command(command).stdout)
+    joined = labelled_in(run_command("{command} {joins}").stdout)
+    var sums = Map<Text, Int>()
+    for (analyst, count) in apart { sums.get_or_insert(analyst, 0) += count }
+    expect joined.sorted() == sums.map((analyst, count) => (analyst, count)).sorted()
+  })
+}
+
+// Each count of labels in the sections by analyst, such as ("q0 a3", 2) for the name A3-1.
+fn labelled_in(report: Str) -> List<(Text, Int)> {
+  var found = List<(Text, Int)>()
+  for section in report.split_text("\n\n") {
+    (question, some(body)) = section.cut_text(", by analyst:\n") else continue
+    words = body.cut_text("Teams").0.lower_ascii().words().map(word => Text(word))
+    for at, word in words {
+      if not word.starts_with("a") or not word.has('-') { continue }
+      count = words[at + 1].trim_prefix("(").to_int() else panic("a count follows each name")
+      found.push(("{question} {word.cut('-').0}", count))
+    }
+  }
+
+  found
 }

@@ -55,7 +55,7 @@ fn any_picks(edit rng: random.Rng) -> Picks {
 }
 
 data Row { id: Text, who: Int, analyst: Text, answers: List<Label?> }
-pub type Consultation { drawn: Drawn, width: Width, rows: List<Row>, ids: List<Text> }
+pub type Consultation { pub readonly drawn: Drawn, width: Width, rows: List<Row>, ids: List<Text> }
 
 pub fn Consultation.new(drawn: Drawn, width: Width) -> Consultation {
   var placed = List<(model.Pick, Row)>()
@@ -77,6 +77,23 @@ pub fn Consultation.new(drawn: Drawn, width: Width) -> Consultation {
   var ids = List<Text>()
   for row in rows { ids.push_unique(row.id) }
   Consultation { drawn, width, rows, ids }
+}
+
+// Has each analyst go by up to four names, and returns options that join them again, in any order.
+// The rows keep their `who`, which is all that the model knows a person by.
+pub fn Consultation.vary_names(edit self, seed: u64) -> Text {
+  var rng = random.new(seed), used = Map<Int, List<Text>>(), options = List<Text>()
+  for edit row in @rows {
+    row.analyst += "-{rng.below(4)}"
+    edit names = used.get_or_insert(row.who, [])
+    names.push(row.analyst)
+    other = names[rng.below(max(names.size - 1, 1))]
+    pair = if rng.below(2) == 0 { "{other}={row.analyst}" } else { "{row.analyst}={other}" }
+    options.push("--same {pair}")
+  }
+
+  rng.shuffle(edit options)
+  options.join(" ")
 }
 
 pub fn Consultation.codebook(self) -> Text {
