@@ -20,7 +20,7 @@ data Options {
   threshold: Threshold = 0.8,  // the lowest alpha that passes
   top: Top = 5,  // how many entries each ranked list shows
   analysts: Bool,  // also show how each analyst compares with the others
-  same: List<Join>,  // count two names as one analyst; can be given many times
+  same: List<Join>,  // count two names as one analyst
 }
 
 Options is cli.Cli {

@@ -10,13 +10,13 @@ import subprocess
 ANALYSTS = range(20_000)
 
 
-def section(kind, rows):
+def section(kind, rows, *options):
     with open("codebook.csv", "w") as codebook:
         print(f"question,kind,categories\nq,{kind},a;b", file=codebook)
     with open("labels.csv", "w") as labels:
         print("submission,analyst,q", file=labels)
         labels.writelines(f"{submission},A{analyst},{label}\n" for submission, analyst, label in rows)
-    command = [os.environ["PROGRAM"], "codebook.csv", "labels.csv", "--analysts", "--top", "1"]
+    command = [os.environ["PROGRAM"], "codebook.csv", "labels.csv", "--analysts", "--top", "1", *options]
     run = subprocess.run(command, capture_output=True, text=True, timeout=60)
     assert run.returncode in (0, 1), run.stderr
     return [" ".join(line.split()) for line in run.stdout.split("q, by analyst:\n")[1].splitlines()[1:]]
@@ -41,6 +41,14 @@ assert section("unordered", chains) == [
     "A2 2 2 0 19,996 1.000 (would pass)",
     MORE,
     f"Teams never compared with each other: {teams}.",
+]
+
+# Every name but the first is one person's, by a chain of joins that starts in many pieces.
+rows = [(at, analyst, "ab"[at % 2]) for at in ANALYSTS[1:] for analyst in (at, 0)]
+joins = [f"--same=A{at}=A{at - 1}" for at in (*ANALYSTS[2::2], *reversed(ANALYSTS[3::2]))]
+assert section("unordered", rows, *joins) == [
+    "A1 19,999 19,999 0 0 undefined (wouldn't pass)",
+    "... and 1 more, which a higher --top shows.",
 ]
 
 # Every count in a row, and a count of lone labels, is in the thousands.

@@ -26,6 +26,7 @@ grep -q 'no such file or folder' err
 
 expect_exit 0 --help
 grep -q usage out
+grep -q -e '--same NAME=NAME' out
 
 # A report that's lost mustn't look like a verdict.
 if [ -w /dev/full ]; then
