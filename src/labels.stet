@@ -74,6 +74,15 @@ pub fn read(text: Str, questions: [Question], same: Aliases = Aliases([])) -> La
       }
   }
 
+  // **A slip in --same is noticed.** Each name that it gives is on some row.
+  claim if succeeds {
+    every Sheet.read(_) returned table_read {
+      every join in same.joins {
+        has_analyst(table_read, join.first) and has_analyst(table_read, join.second)
+      }
+    }
+  }
+
   file = Sheet.read(text)
   id_at = file.column(codebook.submission_column)
   analyst_at = file.column(codebook.analyst_column)
@@ -81,6 +90,9 @@ pub fn read(text: Str, questions: [Question], same: Aliases = Aliases([])) -> La
   name_keys = Set.of(file.rows.map(row => spelling.key(row.cells[analyst_at])))
   refuse_hidden_rows(file, analyst_at, answers_at, questions, name_keys)
   refuse_unknown_analysts(same.joins, name_keys)
+  prove every name: Text {
+    if name_keys.has(spelling.key(name)) { has_analyst(file, name) }
+  }
 
   var submissions = Map<Text, Submission>(), first_rows = Map<(Text, Person), Size>()
   var numbers = Numbering(), analysts = Roster(same)
@@ -186,6 +198,10 @@ fn refuse_hidden_rows(
 }
 
 fn refuse_unknown_analysts(joins: [Join], name_keys: Set<Text>) {
+  claim succeeds == every join in joins {
+    name_keys.has(spelling.key(join.first)) and name_keys.has(spelling.key(join.second))
+  }
+
   for join in joins {
     if not name_keys.has(spelling.key(join.first)) { fail UnknownAnalyst { name: join.first } }
     if not name_keys.has(spelling.key(join.second)) { fail UnknownAnalyst { name: join.second } }
@@ -194,6 +210,12 @@ fn refuse_unknown_analysts(joins: [Join], name_keys: Set<Text>) {
 
 spec fn is_listed(reading: Reading, analysts: [Text], same: Aliases) -> Bool {
   reading.who < analysts.size and same.person(analysts[reading.who]) == same.person(reading.analyst)
+}
+
+spec fn has_analyst(file: Sheet, name: Text) -> Bool {
+  opaque
+  analyst_at = file.column(codebook.analyst_column) catch _ { return false }
+  any row in file.rows { key_at(row, analyst_at) == spelling.key(name) }
 }
 
 spec fn has_no_repeats(file: Sheet, same: Aliases) -> Bool {

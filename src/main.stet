@@ -63,6 +63,11 @@ fn run(options: Options) -> Bool {
     }
   }
 
+  // The labels are read with just the joins that were asked for.
+  claim before labels.read(_, _, used) {
+    any Aliases.new(joins) returned made { joins == options.same and identical(made, used) }
+  }
+
   // What's analysed is what the files were read as, and what's reported is that analysis.
   claim before Analysis.new(asked, labelled, threshold, top, with_analysts) {
     any codebook.read(_) returned listed { identical(listed, asked) }
