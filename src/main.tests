@@ -1011,3 +1011,62 @@ fn labelled_in(report: Str) -> List<(Text, Int)> {
 
   found
 }
+
+// Runs the command on these labels, and a codebook with these rows.
+fn run_files(questions: Str, rows: Str, options: Str = "") -> CommandResult {
+  write_file("codebook.csv", "question,kind,categories\n{questions}\n")
+  write_file("labels.csv", rows)
+  run_command("codebook.csv labels.csv {options}")
+}
+
+fn ditto_refusal(file: Str, line: Int, column: Int) -> CommandResult {
+  refusal(
+    "{file}, line {line}: the quote that opens column {column} runs on into another row: ditto marks have to be written out"
+  )
+}
+
+test "ditto marks can't hide a row that's a comma short" with scenarios {
+  rows = """
+    submission,analyst,support,note
+    S1,Ann,oppose,
+    S1,Ben,oppose,
+    S2,Ann,support,
+    S2,Ben,support,late
+    S3,Ann,oppose,"
+    S3,Ben,support
+    S4,Cy,,"
+
+    """
+  with_tool(() => {
+    expect run_files(support_scale, rows) == ditto_refusal("labels.csv", 6, 4)
+  })
+}
+
+test "ditto marks can't give one analyst another's label" with scenarios {
+  rows = """
+    submission,analyst,note,support
+    S1,Ann,,oppose
+    S1,Ben,,oppose
+    S2,Ben,,support
+    S2,Ann,",
+    S3,Cy,",support
+
+    """
+  with_tool(() => {
+    expect run_files(support_scale, rows) == ditto_refusal("labels.csv", 5, 3)
+  })
+}
+
+test "ditto marks can't hide a question whose kind is mistyped" with scenarios {
+  with_tool(() => {
+    write_file(
+      "codebook.csv",
+      "question,kind,categories,note\na,unordered,x;y,\"\nb,nominal,x;y,\"\n",
+    )
+    write_file(
+      "labels.csv",
+      "submission,analyst,a,b\nS1,Ann,x,x\nS1,Ben,x,y\nS2,Ann,y,x\nS2,Ben,y,y\n",
+    )
+    expect run_command("codebook.csv labels.csv") == ditto_refusal("codebook.csv", 2, 4)
+  })
+}
