@@ -1,3 +1,5 @@
+import random
+
 test "a spreadsheet's byte-order mark, quotes, padding and empty rows are handled" {
   sheet = Sheet.read("\u{feff}Name, Age\r\n,\r\n\r\n\"Lee, A\",\u{a0}7 \r\n")
   expect sheet.column("name") == 0 and sheet.column("AGE") == 1
@@ -42,3 +44,71 @@ expect Sheet.read("a,A").column("a") fails Problem {
 
 expect items(" a b ;;c; ") == ["a b", "c"]
 expect items(" ; ").is_empty()
+
+fn ditto_problem(line: Int, column: Int) -> Problem {
+  Problem {
+    line,
+    message: "the quote that opens column {column + 1} runs on into another row: ditto marks have to be written out",
+  }
+}
+
+table Cell | typed: Str {
+  blank    | ""
+  spaces   | " \u{a0}"
+  word     | "late"
+  list     | "rent; bonds"
+  saved    | "\"\"\"\""
+}
+
+// Each row can have any number of cells, whatever the header has.
+data DittoRows {
+  column: Int,
+  after_first: List<Cell>,
+  between: List<List<Cell>>,
+  after_second: List<Cell>,
+} where 0 <= column <= 3
+
+fn joined(cells: [Cell]) -> Text { cells.map(cell => cell.typed).join(",") }
+
+test "rows between two ditto marks in one column are refused, whatever is in them" (
+  rows: DittoRows,
+  is_after_long_cell: Bool,
+  seed: u64,
+) {
+  var rng = random.new(seed)
+  pad = ["", " ", "\t ", "\u{a0}", "\u{200b}"][rng.below(5)]
+  above = if is_after_long_cell and rows.column > 0 { "\"x\ny\"," } else { "" }
+  earlier = "x,".repeat(rows.column - above.count(","))
+
+  // A line with nothing but a quote is just how a note in the first column can open.
+  rest = if rows.after_first.is_empty() and rows.column > 0 {
+    ""
+  } else {
+    ",{joined(rows.after_first)}"
+  }
+
+  var lines: List<Text> = ["{above}{earlier}\"{pad}{rest}"]
+  lines.append(rows.between.map(cells => joined(cells)))
+  lines.push(
+    "{"x,{pad}".repeat(rows.column)}\"{rows.after_second.map(cell => ",{cell.typed}").join("")}"
+  )
+  file = "a,b,c,d\n\n{lines.join(each("\n", "\r\n", "\r"))}\n"
+  expect Sheet.read(file) fails ditto_problem(3 + above.count("\n"), rows.column)
+}
+
+table End | opening: Str | closing: Str {
+  comma   | ",x"         | "x,"
+  newline | "\nx"        | "x\n"
+  words   | "x,"         | ",x"
+}
+
+test "a quoted cell is taken for ditto marks just when it spans lines, and has their ends" {
+  (first, last, pad, middle) = (each(End.all), each(End.all), each("", " \t"), each("", "\n"))
+  text = "{pad}{first.opening}{middle}{last.closing}{pad}".replace("\n", each("\n", "\r\n"))
+  file = "a,b\n1,\"{text}\"\n"
+  if text.has('\n') and (first, last) is (:comma, :comma | :newline) | (:newline, :comma) {
+    expect Sheet.read(file) fails ditto_problem(2, 1)
+  } else {
+    expect Sheet.read(file).rows == [Row { line: 2, cells: ["1", text.trim()] }]
+  }
+}
