@@ -2,6 +2,7 @@
 
 ## Open questions about the spec
 - What if two names that `--same` joins both have a row for one submission? The ticket doesn't say. Keeping both rows would compare the analyst with themselves, and dropping one would lose a label and change alpha, so the run is refused (rule 6). Like any second row, it's refused even if it's blank or answers other questions. To go on, someone has to remove a row, or leave out that join.
+- Is a quote that's alone on its line a ditto mark? If it pairs with one in the first column, the cell has a line break at both ends, just as a real note can. The ticket leaves such cells as they were, so it's taken as a note, and rule 12 doesn't cover it.
 
 ## Rules that must always hold
 1. A blank label never counts as agreement or disagreement.
@@ -15,6 +16,7 @@
 9. Renaming analysts changes only the names in the sections by analyst, and no number or order.
 10. In any report, each question's alpha is the same with `--same` as without it.
 11. In any report, a joined analyst's Labelled is the sum of what their names had.
+12. Rows that run together between two ditto marks in one column never get a report.
 
 ## Other rules that a user would notice
 - Scores and costs are shown rounded down to three places, so 0.7996 shows as 0.799 and can't look like a pass. Other tools may differ in the last digit. Each score's exact fraction is shown too.
@@ -26,7 +28,7 @@
 - Ids that differ only in case, such as "aB" and "Ab", are one submission. "S03" and "S3" are two.
 - The rule on leading zeros covers ids of any length that have only the digits 0 to 9, including 0 and 00, whoever the analysts are and even if their labels are blank. The refusal has both spellings, without their spaces or invisible marks, and the line where each first appears. It's only for submissions, so analysts or categories named 03 and 3 are two.
 - A cell with only spaces, invisible marks or semicolons is blank. A category repeated in a cell counts once. Empty rows are skipped.
-- A cell that spans lines is refused only when it reads like rows: one of its lines has a category, an analyst who has another row, or in the codebook a kind, just where its commas would put one. A real note that happens to do that has to be reworded, and a row with none of those inside the quotes can still be lost.
+- A real note that looks like ditto marks, or like hidden rows, has to be reworded. For ditto marks, invisible marks count as spaces, a lone CR is a line break, and the refusal has the line where the cell opens. For other hidden rows, it has the line where the cell's row starts.
 - A row with no submission, no analyst or the wrong number of cells is refused. Only the first mistake in the files is reported, with its line.
 - A second row under a joined name is one of those mistakes. Its refusal has both names and both lines.
 - Each name in a `--same` has to be on a row, even a blank one, and even if it's joined to itself or only links two others. The first that isn't is reported, ahead of any mistake in a row's id, analyst or labels. A side of the `=` with only spaces or invisible marks has no name.

@@ -31,8 +31,10 @@ test "a mistake in the codebook is refused, with its line" {
 test "a question that's hidden inside quotes is refused, whatever its kind" {
   name = each(Kind.all).name
   kind = each("{name}", " {name.upper_ascii()} ", "\u{200b}{name}")
-  expect read("question,kind,categories,notes\np,ordered,a,\"\nq,{kind},a; b,\"\n") fails Problem {
+  (note, advice) = each(("", ": ditto marks have to be written out"), ("new", ""))
+  file = "question,kind,categories,notes\np,ordered,a,\"{note}\nq,{kind},a; b,\"\n"
+  expect read(file) fails Problem {
     line: 2,
-    message: "the quote that opens column 4 runs on into another row",
+    message: "the quote that opens column 4 runs on into another row{advice}",
   }
 }

@@ -169,22 +169,31 @@ table Prose | text: Str {
   gap       | ""
 }
 
-test "a note that a spreadsheet saved over several lines changes nothing" (lines: List<Prose>) {
+fn runs_on(column: Int, is_ditto: Bool) -> Text {
+  advice = if is_ditto { ": ditto marks have to be written out" } else { "" }
+  "the quote that opens column {column + 1} runs on into another row{advice}"
+}
+
+test "a note over several lines changes nothing, unless it looks like ditto marks" (
+  lines: List<Prose>,
+) {
   at = each(0..=4)
   note = "\"{lines.map(line => line.text).join(each("\n", "\r\n"))}\""
   file = with_note(columns, at, "notes")
     + with_note(["S1", "Ann", "yes", "a"], at, note)
     + with_note(["S1", "Bo", "no", ""], at, note)
-  expect read_file(file).submissions == read_rows("S1,Ann,yes,a\nS1,Bo,no,").submissions
+  if lines is [:gap, .., :greeting] {
+    expect read_file(file) fails Problem { line: 2, message: runs_on(at, is_ditto: true) }
+  } else {
+    expect read_file(file).submissions == read_rows("S1,Ann,yes,a\nS1,Bo,no,").submissions
+  }
 }
 
 test "a hidden row is refused even if it's its analyst's only one, or the quote opens in the header" {
-  (heading, note, line) = each(("notes", "\"", 2), ("\"notes", "", 1))
+  (heading, note, line) = each(("notes", "\"", 2), ("notes", "\"late", 2), ("\"notes", "", 1))
   file = "submission,analyst,support,topics,{heading}\nS1,Ann,no,,{note}\nS1,Bo,,b,\"\n"
-  expect read_file(file) fails Problem {
-    line,
-    message: "the quote that opens column 5 runs on into another row",
-  }
+  message = runs_on(4, is_ditto: note == "\"")
+  expect read_file(file) fails Problem { line, message }
 }
 
 // What typing, or pasting from a document or a web page, can leave in a name without it showing.
@@ -234,7 +243,7 @@ test "a row that's hidden inside quotes is refused if it has a label" (
 ) {
   header: List<Text> = ["p", "submission", "r", "analyst", "q"]
   (column, at) = (each(0, 2, 4), each(0..=5))
-  var rng = random.new(seed), hidden = ""
+  var rng = random.new(seed), hidden = "", is_ditto = true
 
   // The quotes have to open before the label, and close after it.
   labelled = max(rows_above, if column < at { 1 } else { 0 })
@@ -243,6 +252,7 @@ test "a row that's hidden inside quotes is refused if it has a label" (
     var cells: List<Text> = ["", "S{row}", "", "A{row}", ""]
     if row == labelled { cells[column] = disguised(label.cell(header[column]), seed) }
     var note = Text(if rng.below(2) == 0 { "" } else { "late, unsure" })
+    if (row == 0 or row == last) and not note.is_empty() { is_ditto = false }
     if row == 0 { note = "\"{note}" }
     if row == last { note += "\"" }
     hidden += with_note(cells, at, note) + "\n".repeat(rng.below(2))
@@ -255,23 +265,21 @@ test "a row that's hidden inside quotes is refused if it has a label" (
     + with_note(["", "last", "", "Ann", ""], at, "\"Yours\nsincerely\"")
   expect read(file.replace("\n", each("\n", "\r\n")), codebook.read(three_kinds)) fails Problem {
     line: 4,
-    message: "the quote that opens column {at + 1} runs on into another row",
+    message: runs_on(at, is_ditto),
   }
 }
 
 test "a hidden row with no label is refused if its analyst has another row, however it's spelled" (
   seed: u64,
 ) {
-  at = each(0..=4)
+  (at, note) = (each(0..=4), each("", "late"))
   file = with_note(columns, at, "notes")
     + with_note(["S1", "Ann Lee", "no", "a"], at, "")
-    + with_note(["S2", "Bo", "", ""], at, "\"")
+    + with_note(["S2", "Bo", "", ""], at, "\"{note}")
     + with_note(["S2", disguised("_ANN_lee", seed), "", ""], at, "")
     + with_note(["S2", "Cy", "", ""], at, "\"")
-  expect read_file(file) fails Problem {
-    line: 3,
-    message: "the quote that opens column {at + 1} runs on into another row",
-  }
+  message = runs_on(at, is_ditto: note == "")
+  expect read_file(file) fails Problem { line: 3, message }
 }
 
 // Reads both files, and returns each submission's answers, or the line that was refused.

@@ -184,14 +184,13 @@ test "a file that can't be used is named, and nothing is scored" with scenarios 
 }
 
 test "two ditto marks can't hide a disagreement, or a question" with scenarios {
-  message = "the quote that opens column 4 runs on into another row"
   with_tool(() => {
     rows = "1,Ann,a, 1,Bo,a, 2,Ann,b, 2,Bo,b,late 3,Ann,a,\" 3,Bo,b,\""
     write_file("ditto.csv", "submission,analyst,q,notes\n{rows.replace(" ", "\n")}")
-    expect run_command("one.csv ditto.csv") == refusal("ditto.csv, line 6: {message}")
+    expect run_command("one.csv ditto.csv") == ditto_refusal("ditto.csv", 6, 4)
 
     write_file("book.csv", "question,kind,categories,notes\np,ordered,a,\"\nq,ordered,a,\"\n")
-    expect run_command("book.csv labels.csv") == refusal("book.csv, line 2: {message}")
+    expect run_command("book.csv labels.csv") == ditto_refusal("book.csv", 2, 4)
   })
 }
 
@@ -200,6 +199,12 @@ test "a hidden row is refused when its only label is a set of topics" with scena
   with_tool(() => {
     write_file("codebook.csv", "question,kind,categories\ntopics,multiple,rent; bonds\n")
     write_file("labels.csv", "submission,analyst,topics,note\n{rows}")
+    expect run_command("codebook.csv labels.csv") == ditto_refusal("labels.csv", 6, 4)
+
+    write_file(
+      "labels.csv",
+      "submission,analyst,topics,note\n{rows.replace("\"\nS3", "\"late\nS3")}",
+    )
     expect run_command("codebook.csv labels.csv")
       == refusal("labels.csv, line 6: the quote that opens column 4 runs on into another row")
   })

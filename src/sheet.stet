@@ -22,9 +22,16 @@ pub fn Sheet.read(text: Str) -> Sheet {
     cells: List<Text> = reader.row.map(cell => Text(spelling.trim(cell)))
     if cells.all(cell => cell.is_empty()) { continue }
     rows.push(Row { line: reader.line, cells })
+    var opens_on: Int = reader.line
     for column, cell in reader.row {
+      if is_between_ditto_marks(cell) {
+        message = "{runs_on(column)}: ditto marks have to be written out"
+        fail Problem { line: opens_on, message }
+      }
+
       if cell.has('\n') {
         long_cells.push(LongCell { line: reader.line, column, text: cell })
+        opens_on += cell.count("\n")
       }
     }
   }
@@ -40,16 +47,29 @@ pub fn Sheet.read(text: Str) -> Sheet {
   Sheet { header, rows, long_cells }
 }
 
-// Two stray quotes, such as ditto marks, make the rows between them one cell, and that's valid CSV.
+const line_breaks = ascii_set("\r\n")
+
+// Two ditto marks make the rows between them one cell, and that's valid CSV. But each mark was a
+// whole cell, so it's next to a comma or a line break, whatever those rows hold. A line break at
+// both ends is just how some notes are typed.
+fn is_between_ditto_marks(cell: Str) -> Bool {
+  [first, .., last] = cell.split_in(line_breaks) else return false
+  (opening, closing) = (spelling.trim(first), spelling.trim(last))
+  (opening.starts_with(",") and (closing.ends_with(",") or closing.is_empty()))
+    or (opening.is_empty() and closing.ends_with(","))
+}
+
+fn runs_on(column: Size) -> Text {
+  "the quote that opens column {column + 1} runs on into another row"
+}
+
+// Other stray quotes can pair up too, as when one note is never closed and another never opened.
 // Such a cell differs from a long note in having values just where its commas would put them.
 // `belongs_in` says whether a value is one that a column is known to hold.
 pub fn Sheet.refuse_hidden_rows(self, belongs_in: fn(Size, Str) -> Bool) {
   for cell in @long_cells {
     if cell.hidden_cells(@header.cells.size).any(((column, value)) => belongs_in(column, value)) {
-      fail Problem {
-        line: cell.line,
-        message: "the quote that opens column {cell.column + 1} runs on into another row",
-      }
+      fail Problem { line: cell.line, message: runs_on(cell.column) }
     }
   }
 }
