@@ -1075,3 +1075,43 @@ test "ditto marks can't hide a question whose kind is mistyped" with scenarios {
     expect run_command("codebook.csv labels.csv") == ditto_refusal("codebook.csv", 2, 4)
   })
 }
+
+test "a ditto mark that a spreadsheet saved isn't taken as an id" with scenarios {
+  rows = "S1,Ann,oppose\n\"\"\"\",Ben,support\nS2,Ann,oppose\nS2,Ben,oppose\nS3,Ann,support\nS3,Ben,support\n"
+  with_tool(() => {
+    expect run_files(support_scale, "submission,analyst,support\n{rows}")
+      == refusal("labels.csv, line 3: the submission is \", which has no letter or digit")
+  })
+}
+
+test "signs can be categories, and notes can have commas, line breaks and a saved ditto mark"
+    with scenarios {
+  rows = """
+    submission,analyst,tone,note
+    #1,Ия,-,"Arrived late.
+    See the letter,"
+    #1,Ben,-,"
+    Long, and unsigned
+    "
+    3,Ия,+,"\"\""
+    3,Ben,+,", and so on,"
+    3.0,Ben,0,
+
+    """
+  stdout = """
+    3 submissions, with 2 read more than once.
+    Not in the codebook, so not scored: note.
+
+    Question  Measure  Compared  Alpha  Result
+    tone      ordinal         2  1.000  passed
+    1 of 1 question passed, with an alpha of at least 0.800.
+
+    tone: alpha is exactly 1.
+
+    There are no disagreements to discuss.
+
+    """
+  with_tool(() => {
+    expect run_files("tone,ordered,-; 0; +", rows) == CommandResult { exit_code: 0, stdout }
+  })
+}
