@@ -44,6 +44,11 @@ pub fn read(text: Str, questions: [Question], same: Aliases = Aliases([])) -> La
     every Sheet.read(_) returned table_read { has_no_lost_zeros(table_read) }
   }
 
+  // **Every row says whose it is,** and what it's about. A ditto mark or a dash doesn't.
+  claim if succeeds {
+    every Sheet.read(_) returned table_read { has_only_names(table_read) }
+  }
+
   // **No row is dropped,** or counted twice.
   claim before Sheet.read(source) { source == text }
   claim if succeeds { Sheet.refuse_hidden_rows returned _ }
@@ -222,6 +227,17 @@ spec fn has_no_repeats(file: Sheet, same: Aliases) -> Bool {
   id_at = file.column(codebook.submission_column) catch _ { return false }
   analyst_at = file.column(codebook.analyst_column) catch _ { return false }
   file.rows.all_distinct(row => (key_at(row, id_at), person_at(row, analyst_at, same)))
+}
+
+spec fn has_only_names(file: Sheet) -> Bool {
+  id_at = file.column(codebook.submission_column) catch _ { return false }
+  analyst_at = file.column(codebook.analyst_column) catch _ { return false }
+  every row in file.rows { has_name_at(row, id_at) and has_name_at(row, analyst_at) }
+}
+
+spec fn has_name_at(row: Row, column: Size) -> Bool {
+  opaque
+  row.cells.get(column) is some(cell) and spelling.is_name(cell)
 }
 
 spec fn has_no_lost_zeros(file: Sheet) -> Bool {

@@ -416,3 +416,32 @@ test "long names that differ in one place stay apart, in every part of both file
   pattern = each("#{half}{half}.", "{half}#{half}.", "{half}{half}#")
   expect_told_apart(pattern.replace("#", "1"), pattern.replace("#", "2"))
 }
+
+// The last of these is a letter to Unicode, but it can't be seen.
+const signs = "\"'“”„\u{2033}\u{3003};,.-–—_+*/\\=?#^~|()↑✓\u{301}\u{3164}"
+const letters_and_digits = "aZéßЯωאعक中あ한7٣३３፩〇Ⅳ"
+
+test "an id or an analyst is accepted just when it has a letter or a digit, of any script" (
+  seed: u64,
+  is_blank: Bool,
+) {
+  var rng = random.new(seed), chars = List<Char>()
+  (marks_only, others) = (signs.char_list(), letters_and_digits.char_list())
+  chars.push(marks_only[rng.below(marks_only.size - 1)])
+  for _ in 0..rng.below(4) { chars.push(marks_only[rng.below(marks_only.size)]) }
+  (is_name, column) = (each(false, true), each(0, 1))
+  if is_name {
+    chars.insert(rng.below(chars.size + 1), others[rng.below(others.size)])
+  }
+
+  typed = chars.map(char => "{char}").join("")
+  var cells: List<Text> = ["S2", "Bo", if is_blank { "," } else { "no,a" }]
+  cells[column] = quoted(typed)
+  rows = "S1,Ann,no,a\n{cells.join(",")}"
+  if is_name {
+    expect read_rows(rows).submissions.size == 2
+  } else {
+    message = "the {columns[column]} is {spelling.trim(typed)}, which has no letter or digit"
+    expect read_rows(rows) fails Problem { line: 3, message }
+  }
+}
