@@ -27,7 +27,8 @@
 - Names of columns, categories, analysts and submissions are matched without regard to case, invisible marks, the spaces around them, or the kind and number of spaces between their words. So "Ann Lee" and "ann  lee" are one analyst, but "AnnLee" is another.
 - Ids that differ only in case, such as "aB" and "Ab", are one submission. "S03" and "S3" are two.
 - The rule on leading zeros covers ids of any length that have only the digits 0 to 9, including 0 and 00, whoever the analysts are and even if their labels are blank. The refusal has both spellings, without their spaces or invisible marks, and the line where each first appears. It's only for submissions, so analysts or categories named 03 and 3 are two.
-- A cell with only spaces, invisible marks or semicolons is blank. A category repeated in a cell counts once. Empty rows are skipped.
+- In an id or an analyst's name, any visible character that Unicode calls a letter or a number counts as a letter or a digit, so Ⅳ is an id.
+- A label with only spaces, invisible marks or semicolons is blank. A category repeated in a cell counts once. Empty rows are skipped.
 - A real note that looks like ditto marks, or like hidden rows, has to be reworded. For ditto marks, invisible marks count as spaces, a lone CR is a line break, and the refusal has the line where the cell opens. For other hidden rows, it has the line where the cell's row starts.
 - A row with no submission, no analyst or the wrong number of cells is refused. Only the first mistake in the files is reported, with its line.
 - A second row under a joined name is one of those mistakes. Its refusal has both names and both lines.

@@ -138,10 +138,14 @@ pub fn read(text: Str, questions: [Question], same: Aliases = Aliases([])) -> La
       every reading in gathered.readings { is_listed(reading, analysts.names, same) }
     }
 
+    invariant every earlier in file.rows[..done] {
+      has_name_at(earlier, id_at) and has_name_at(earlier, analyst_at)
+    }
+
     id = row.cells[id_at]
     analyst = row.cells[analyst_at]
-    if id.is_empty() { fail row.problem("the submission is blank") }
-    if analyst.is_empty() { fail row.problem("the analyst is blank") }
+    refuse_unless_name(row, id_at, codebook.submission_column)
+    refuse_unless_name(row, analyst_at, codebook.analyst_column)
 
     // A second row would have the analyst agreeing with themselves.
     key = (spelling.key(id), same.person(analyst))
@@ -174,6 +178,16 @@ pub fn read(text: Str, questions: [Question], same: Aliases = Aliases([])) -> La
   }
 
   Labels { submissions: submissions.values(), analysts: analysts.names, ignored_columns }
+}
+
+fn refuse_unless_name(row: Row, column: Size, heading: Str) {
+  claim succeeds == has_name_at(row, column)
+
+  cell = row.cells[column]
+  if cell.is_empty() { fail row.problem("the {heading} is blank") }
+  if not spelling.is_name(cell) {
+    fail row.problem("the {heading} is {cell}, which has no letter or digit")
+  }
 }
 
 fn second_row(first: Row, second: Row, id: Str, analyst_at: Size) -> sheet.Problem {

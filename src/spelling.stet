@@ -15,9 +15,11 @@ pub fn key(name: Str) -> Text {
 // A name has a letter or a digit that can be seen, of any script. A mark such as " or - only stands
 // in for one. Some scripts' digits, such as Ethiopic's, are just "numbers" to Unicode.
 pub fn is_name(text: Str) -> Bool {
-  text.chars.any(char => not unicode.is_default_ignorable(char)
-    and (unicode.is_letter(char)
-      or unicode.category(char) is :decimal_number | :letter_number | :other_number))
+  text.chars.any(
+    char => not unicode.is_default_ignorable(char)
+      and (unicode.is_letter(char)
+        or unicode.category(char) is :decimal_number | :letter_number | :other_number)
+  )
 }
 
 // What looks blank is trimmed to nothing.
