@@ -1115,3 +1115,55 @@ test "signs can be categories, and notes can have commas, line breaks and a save
     expect run_files("tone,ordered,-; 0; +", rows) == CommandResult { exit_code: 0, stdout }
   })
 }
+
+test "a curly apostrophe doesn't make a second analyst" with scenarios {
+  rows =
+    "S1,O'Brien,oppose\nS1,O\u{2019}Brien,oppose\nS2,O'Brien,support\nS2,O\u{2019}Brien,support\n"
+  with_tool(() => {
+    expect run_files(support_scale, "submission,analyst,support\n{rows}")
+      == refusal("labels.csv, line 3: O\u{2019}Brien already labelled S1, on line 2")
+  })
+}
+
+test "ids, analysts, categories and --same match in any style, and are shown as typed"
+    with scenarios {
+  rows = """
+    submission,analyst,support
+    S-1,O'Brien,yes
+    S\u{2011}1,Ben,don\u{2019}t know
+    S-2,O\u{2019}Brien,don't know
+    S\u{2013}2,Ben,don\u{2019}t know
+    S-3,Pat,yes
+    S-3,Ben,yes
+    S1,Ben,yes
+
+    """
+  stdout = """
+    4 submissions, with 3 read more than once.
+
+    Question  Measure  Compared  Alpha  Result
+    support   nominal         3  0.444  weak
+    0 of 1 question passed, with an alpha of at least 0.800.
+
+    support: alpha is exactly 4/9.
+      Confused pair      Cost  Alpha if merged            Seen in
+      yes / don't know  0.555  undefined (wouldn't pass)  S-1
+
+    Submissions to discuss together, costliest first:
+      S-1 (cost 0.555)
+        support: O'Brien [yes], Ben [don't know]
+
+    support, by analyst:
+      Analyst  Labelled  Compared  Differed  Left  Alpha without              Habit
+      O'Brien         3         3         1     0  undefined (wouldn't pass)  yes instead of don't know (1)
+      Ben             4         3         1     0  undefined (wouldn't pass)  don't know instead of yes (1)
+
+    """
+  expected = CommandResult { exit_code: 1, stdout }
+  expect_by_analyst(
+    "support,unordered,yes; don't know",
+    rows,
+    expected,
+    "--same O\u{2018}Brien=Pat",
+  )
+}
