@@ -1,4 +1,5 @@
 // These tests run the real main, and the real Python, on a simulated machine.
+import random
 import server/scenarios { CommandResult, run_command, write_file }
 import ./model { Width }
 import ./model_report { Consultation, Drawn }
@@ -1166,4 +1167,53 @@ test "ids, analysts, categories and --same match in any style, and are shown as 
     expected,
     "--same O\u{2018}Brien=Pat",
   )
+}
+
+const apostrophes: List<Text> = ["'", "\u{2018}", "\u{2019}"]
+
+const hyphens: List<Text> = [
+  "-",
+  "\u{2010}",
+  "\u{2011}",
+  "\u{2012}",
+  "\u{2013}",
+  "\u{2014}",
+  "\u{2212}",
+]
+
+// Puts an apostrophe and a hyphen before each digit, and so in each of the model's names. With no
+// seed, they're all plain.
+fn punctuated(text: Str, seed: u64?) -> Text {
+  var rng = random.new(seed else 0), typed = ""
+  for char in text.chars {
+    if char.is_digit() and seed is none { typed += "'-" }
+    if char.is_digit() and seed is not none {
+      typed += apostrophes[rng.below(apostrophes.size)] + hyphens[rng.below(hyphens.size)]
+    }
+
+    typed.push_char(char)
+  }
+
+  typed
+}
+
+fn run_punctuated(drawn: Consultation, joins: Str, seed: u64?) -> CommandResult {
+  write_file("codebook.csv", punctuated(drawn.codebook(), seed))
+  write_file("labels.csv", punctuated(drawn.labels(), seed))
+  options = punctuated(joins, seed).words().map(word => "\"{word}\"").join(" ")
+  run_command("codebook.csv labels.csv --analysts --threshold 0.3 {options}")
+}
+
+test "the style of an apostrophe or a hyphen changes only spellings, in any kind of name" (
+  seeds: (u64, u64, u64),
+) with scenarios {
+  var drawn = Consultation(Drawn.busy(seeds.0, most_readers: 3), :few)
+  joins = drawn.vary_names(seeds.1)
+  with_tool(() => {
+    plain = run_punctuated(drawn, joins, none)
+    var styled = run_punctuated(drawn, joins, seeds.2)
+    for style in apostrophes { styled.stdout = styled.stdout.replace(style, "'") }
+    for style in hyphens { styled.stdout = styled.stdout.replace(style, "-") }
+    expect plain.exit_code <= 1 and styled == plain
+  })
 }
