@@ -17,6 +17,7 @@
 10. In any report, each question's alpha is the same with `--same` as without it.
 11. In any report, a joined analyst's Labelled is the sum of what their names had.
 12. Rows that run together between two ditto marks in one column never get a report.
+13. Changing the style of an apostrophe or a hyphen in a name, among those that README.md lists, changes no number or verdict.
 
 ## Other rules that a user would notice
 - Scores and costs are shown rounded down to three places, so 0.7996 shows as 0.799 and can't look like a pass. Other tools may differ in the last digit. Each score's exact fraction is shown too.
@@ -25,6 +26,7 @@
 - No least number of compared submissions is needed to pass.
 - Labels that can't be compared don't save a question from being undefined. If the compared ones are all the same, it makes no difference what a submission's only label is.
 - Names of columns, categories, analysts and submissions are matched without regard to case, invisible marks, the spaces around them, or the kind and number of spaces between their words. So "Ann Lee" and "ann  lee" are one analyst, but "AnnLee" is another.
+- A codebook can't list two questions, or two categories of one question, that differ only in the style of an apostrophe or a hyphen. That's one name, listed twice.
 - Ids that differ only in case, such as "aB" and "Ab", are one submission. "S03" and "S3" are two.
 - The rule on leading zeros covers ids of any length that have only the digits 0 to 9, including 0 and 00, whoever the analysts are and even if their labels are blank. The refusal has both spellings, without their spaces or invisible marks, and the line where each first appears. It's only for submissions, so analysts or categories named 03 and 3 are two.
 - In an id or an analyst's name, any visible character that Unicode calls a letter or a number counts as a letter or a digit, so Ⅳ is an id.

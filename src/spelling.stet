@@ -1,15 +1,22 @@
 // Text that's typed or pasted picks up spaces and marks that nobody can see. They never count.
 import unicode
 
-// Names are the same if they have the same key. It ignores case, invisible marks, and the kind and
-// number of spaces between words.
+// Names are the same if they have the same key. It ignores case, invisible marks, the kind and
+// number of spaces between words, and the style of apostrophes and hyphens.
 pub fn key(name: Str) -> Text {
   var visible = ""
   for char in name.chars {
-    if not unicode.is_default_ignorable(char) { visible.push_char(char) }
+    if not unicode.is_default_ignorable(char) { visible.push_char(plain(char)) }
   }
 
   unicode.name_key(unicode.words(visible).join(" "))
+}
+
+// Phones and word processors swap these unasked.
+table plain(char: Char) -> Char {
+  '\u{2018}' or '\u{2019}'              => '\''
+  '\u{2010}'..='\u{2014}' or '\u{2212}' => '-'
+  else                                  => char
 }
 
 // A name has a letter or a digit that can be seen, of any script. A mark such as " or - only stands

@@ -4,6 +4,7 @@ expect key(" Ann \u{a0}LEE\u{200b}") == key("ann lee")
 expect key("Ann Lee") != key("AnnLee")
 expect key("Zoë") != key("Zoe")
 expect key("007") != key("7")
+expect key("S-1") != key("S1")
 
 test "a name has an empty key just when it's trimmed to nothing" (name: Text) {
   expect key(name).is_empty() == trim(name).is_empty()
@@ -12,10 +13,20 @@ test "a name has an empty key just when it's trimmed to nothing" (name: Text) {
 // Unicode's form of a text for comparing it without regard to case.
 fn caseless(text: Str) -> Text { unicode.nfd(unicode.fold_full(unicode.nfd(text))) }
 
-// The name can be read back from its key, so no name that looks different can have that key.
-// It mustn't have invisible marks or spare spaces.
+fn in_plain_style(take text: Text) -> Text {
+  for char in "\u{2018}\u{2019}".chars { text = text.replace("{char}", "'") }
+  for char in "\u{2010}\u{2011}\u{2012}\u{2013}\u{2014}\u{2212}".chars {
+    text = text.replace("{char}", "-")
+  }
+
+  text
+}
+
+// The name can be read back from its key, but for the style of its apostrophes and hyphens. So no
+// other name that looks different can have that key. It mustn't have invisible marks or spare
+// spaces.
 fn expect_kept(name: Str) {
-  expect caseless(key(name)) == caseless(name)
+  expect caseless(key(name)) == caseless(in_plain_style(name))
   expect trim(name) == name
 }
 
