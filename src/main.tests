@@ -1217,3 +1217,20 @@ test "the style of an apostrophe or a hyphen changes only spellings, in any kind
     expect plain.exit_code <= 1 and styled == plain
   })
 }
+
+test "a stray quote's own line is named, when it runs on to a good row's quote" with scenarios {
+  rows = """
+    submission,analyst,support,note
+    S1,Ann,oppose,late
+    S1,Ben,oppose,"
+    S2,Ann,support,
+    S2,Ben,support,
+    S3,Ann,oppose,"late, and unsigned"
+
+    """
+  with_tool(() => {
+    expect run_files(support_scale, rows) == refusal(
+      "labels.csv, line 6: there's text after a cell's closing quote, and that cell opened on line 3"
+    )
+  })
+}
