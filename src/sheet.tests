@@ -112,3 +112,36 @@ test "a quoted cell is taken for ditto marks just when it spans lines, and has t
     expect Sheet.read(file).rows == [Row { line: 2, cells: ["1", text.trim()] }]
   }
 }
+
+// Good CSV, which can end a row, or leave it unfinished.
+table Piece   | typed: Str {
+  plain       | "x,"
+  empty       | "\"\","
+  quoted      | "\"x, \"\"y\"\"\","
+  long        | "\"x\n\"\"y\"\"\nz\","
+  plain_last  | "x\n"
+  long_last   | "\"x\ny\"\n"
+  blank_lines | "\n\n"
+}
+
+table Inside | typed: Str {
+  words      | "x,y"
+  quote      | "\"\""
+  line_break | "\n"
+}
+
+test "text after a closing quote is refused, with the lines where its cell opens and closes" (
+  before: List<Piece>,
+  inside: List<Inside>,
+  after: List<Piece>,
+) {
+  above = before.map(piece => piece.typed).join("")
+  cell = inside.map(part => part.typed).join("")
+  below = after.map(piece => piece.typed).join("")
+  file = "{each("", "\u{feff}")}{above}\"{cell}\"{each("late\"", " ")},{below}"
+  opens = above.count("\n") + 1
+  line = opens + cell.count("\n")
+  var message = "there's text after a cell's closing quote"
+  if opens < line { message += ", and that cell opened on line {opens}" }
+  expect Sheet.read(file.replace("\n", each("\n", "\r\n"))) fails Problem { line, message }
+}
