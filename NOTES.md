@@ -33,6 +33,7 @@
 - A label with only spaces, invisible marks or semicolons is blank. A category repeated in a cell counts once. Empty rows are skipped.
 - A real note that looks like ditto marks, or like hidden rows, has to be reworded. For ditto marks, invisible marks count as spaces, a lone CR is a line break, and the refusal has the line where the cell opens. For other hidden rows, it has the line where the cell's row starts.
 - A row with no submission, no analyst or the wrong number of cells is refused. Only the first mistake in the files is reported, with its line.
+- If text follows the closing quote of a cell that opened on an earlier line, the refusal has both lines.
 - A second row under a joined name is one of those mistakes. Its refusal has both names and both lines.
 - Each name in a `--same` has to be on a row, even a blank one, and even if it's joined to itself or only links two others. The first that isn't is reported, ahead of any mistake in a row's id, analyst or labels. A side of the `=` with only spaces or invisible marks has no name.
 - A column of labels that isn't in the codebook isn't scored, and the report names it.

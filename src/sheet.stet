@@ -18,7 +18,7 @@ pub fn Sheet.read(text: Str) -> Sheet {
   }
 
   var reader = csv.reader(text, ','), rows = List<Row>(), long_cells = List<LongCell>()
-  while reader.next() catch e { fail Problem { line: e.line, message: "{e.kind.message()}" } } {
+  while reader.next() catch e { fail csv_problem(e, text) } {
     cells: List<Text> = reader.row.map(cell => Text(spelling.trim(cell)))
     if cells.all(cell => cell.is_empty()) { continue }
     rows.push(Row { line: reader.line, cells })
@@ -45,6 +45,34 @@ pub fn Sheet.read(text: Str) -> Sheet {
   }
 
   Sheet { header, rows, long_cells }
+}
+
+// A stray quote is closed by the one that opens the next quoted cell, and the reader stops there.
+// That row may have nothing wrong with it, so both lines are named.
+fn csv_problem(error: csv.ParseError, text: Str) -> Problem {
+  var message = "{error.kind.message()}"
+  if error.kind == :text_after_quote {
+    opens_on = bad_cell_line(text)
+    if opens_on < error.line { message += ", and that cell opened on line {opens_on}" }
+  }
+
+  Problem { line: error.line, message }
+}
+
+// The line that opens the first cell with text after its closing quote. The file has to be good CSV
+// up to there, so that every other part between its quotes is inside a cell.
+fn bad_cell_line(text: Str) -> Int {
+  var line = 1, opens_on = 1
+  for at, part in text.split('"').list() {
+    line += part.count("\n")
+
+    // A doubled quote has nothing between its halves, and is inside a cell too.
+    if at % 2 == 1 or part.is_empty() { continue }
+    if at > 0 and part[0] is not ',' | '\r' | '\n' { break }
+    opens_on = line
+  }
+
+  opens_on
 }
 
 const line_breaks = ascii_set("\r\n")
