@@ -1,7 +1,6 @@
 # Notes
 
 ## Open questions about the spec
-- What if two names that `--same` joins both have a row for one submission? The ticket doesn't say. Keeping both rows would compare the analyst with themselves, and dropping one would lose a label and change alpha, so the run is refused (rule 6). Like any second row, it's refused even if it's blank or answers other questions. To go on, someone has to remove a row, or leave out that join.
 - Is a quote that's alone on its line a ditto mark? If it pairs with one in the first column, the cell has a line break at both ends, just as a real note can. The ticket leaves such cells as they were, so it's taken as a note, and rule 12 doesn't cover it.
 
 ## Rules that must always hold
@@ -32,9 +31,9 @@
 - In an id or an analyst's name, any visible character that Unicode calls a letter or a number counts as a letter or a digit, so Ⅳ is an id.
 - A label with only spaces, invisible marks or semicolons is blank. A category repeated in a cell counts once. Empty rows are skipped.
 - A real note that looks like ditto marks, or like hidden rows, has to be reworded. For ditto marks, invisible marks count as spaces, a lone CR is a line break, and the refusal has the line where the cell opens. For other hidden rows, it has the line where the cell's row starts.
-- A row with no submission, no analyst or the wrong number of cells is refused. Only the first mistake in the files is reported, with its line.
+- A row with no submission, no analyst or the wrong number of cells is refused. One mistake is reported, with its line, and it needn't be the file's earliest.
 - If text follows the closing quote of a cell that opened on an earlier line, the refusal has both lines.
-- A second row under a joined name is one of those mistakes. Its refusal has both names and both lines.
+- Two joined names that each have a row for one submission are refused, even if a row is blank or answers other questions. The refusal has both names and both lines.
 - Each name in a `--same` has to be on a row, even a blank one, and even if it's joined to itself or only links two others. The first that isn't is reported, ahead of any mistake in a row's id, analyst or labels. A side of the `=` with only spaces or invisible marks has no name.
 - A column of labels that isn't in the codebook isn't scored, and the report names it.
 - If everyone gives the same set of categories to a multiple question, its score is undefined too.
