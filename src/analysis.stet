@@ -137,6 +137,9 @@ fn examine(
   claim has_true_merges(result.pairs, question.categories, coding.measure, coding.units)
   claim result.by_analyst == by_analyst
 
+  // However many pairs are listed, Python isn't given all of the labels again for each.
+  claim Alpha.confusions.calls.size <= 1 and Alpha.score.calls.size <= 1
+
   confusions = Alpha.confusions(coding.measure, coding.units)
   pairs = shortlist(coding.measure, confusions, top)
     .map(confusion => confused_pair(confusion, question, coding, submissions))

@@ -4,6 +4,7 @@
 That takes seconds, unless something goes through all of the labels again for each pair that's listed.
 """
 import os
+import random
 import subprocess
 from collections import Counter
 from fractions import Fraction
@@ -43,3 +44,28 @@ expected = Fraction(40_000**2 - 98 * 400**2 - 800**2, 2 * 39_999)
 assert merges(text, "q") == {
     pair: f"0.{1000 * (1 - (slips.total() - count) / expected) // 1}" for pair, count in slips.items()
 }
+
+# Ordinary labels, for each kind of question, where two submissions in five are read more than once.
+rng = random.Random(3)
+QUESTIONS = {"group": ("unordered", 12), "support": ("ordered", 101), "topics": ("multiple", 40)}
+rows = []
+for submission in range(20_000):
+    usual = [rng.sample(range(count), rng.randint(1, 4) if kind == "multiple" else 1) for kind, count in QUESTIONS.values()]
+    for analyst in range(rng.choices([1, 2, 3], [6, 3, 1])[0]):
+        answers = [
+            [at if rng.random() < 0.9 else rng.randrange(count) for at in answer]
+            for answer, (_, count) in zip(usual, QUESTIONS.values())
+        ]
+        rows.append((submission, analyst, *answers))
+
+text = report(QUESTIONS, rows, "--top", "20000")
+assert "a higher --top" not in text and len(merges(text, "topics")) == 780
+
+# Each question's last merge is what we get by relabelling the file.
+pairs, scores = zip(*(merges(text, question).popitem() for question in QUESTIONS))
+rows = [
+    (submission, analyst, *([kept if at == dropped else at for at in answer] for answer, (kept, dropped) in zip(answers, pairs)))
+    for submission, analyst, *answers in rows
+]
+summary = [line.split() for line in report(QUESTIONS, rows).split("\n\n")[1].splitlines()[1:4]]
+assert {row[0]: row[3] for row in summary} == dict(zip(QUESTIONS, scores)), summary
