@@ -6,10 +6,12 @@ disagreement within each unit, and the expected one among all labels, as if they
 
 from collections import Counter, defaultdict
 from fractions import Fraction
-from functools import cache
-from itertools import combinations, pairwise
+from functools import cache, cached_property
+from itertools import combinations, combinations_with_replacement, pairwise
 
 from stet import Confusion, Dispute, Measure, Ratio
+
+BLOCK = 128  # How many labels are compared with a SetGroup at once. More would only take more memory.
 
 
 class Nominal:
@@ -24,16 +26,20 @@ class Nominal:
     def total_distance(self):
         return (self.counts.total() ** 2 - sum(count**2 for count in self.counts.values())) // 2
 
+    def after(self, changes):
+        changed = Nominal(recounted(self.counts, changes))
+        return changed.distance, changed.total_distance(), changes.keys()
+
 
 class Ordinal:
     """Labels are as far apart as the square of the gap between their average ranks."""
 
     def __init__(self, counts):
         self.counts = counts
-        self.ranks = {}
+        self.ranks = {}  # Doubled, to keep them whole. Alpha is the same on any scale.
         below = 0
         for label in sorted(counts):
-            self.ranks[label] = below + Fraction(counts[label], 2)
+            self.ranks[label] = 2 * below + counts[label]
             below += counts[label]
 
     def distance(self, a, b):
@@ -45,55 +51,149 @@ class Ordinal:
         squares = sum(count * self.ranks[label] ** 2 for label, count in self.counts.items())
         return self.counts.total() * squares - total**2
 
+    def after(self, changes):
+        changed = Ordinal(recounted(self.counts, changes))
+        reranked = {label for label, rank in self.ranks.items() if changed.ranks.get(label) != rank}
+        return changed.distance, changed.total_distance(), reranked | changes.keys()
+
 
 class Masi:
     """Labels are sets, and are closer the more they overlap."""
 
     def __init__(self, counts):
+        # Nearly every set may be different, which makes too many pairs to visit. But a distance
+        # depends only on three sizes, so it's enough to count the pairs that have each.
         self.counts = counts
+        self.sets = Sets(counts)
+        self.pairs = self.sets.count_pairs(self.sets)
 
     def distance(self, a, b):
         return masi_distance(len(a), len(b), len(set(a) & set(b)))
 
     def total_distance(self):
-        # Nearly every set may be different, which makes too many pairs to visit. But a distance
-        # depends only on three sizes, so it's enough to count the pairs that have each.
-        groups = defaultdict(SetGroup)
-        for label in self.counts.elements():
-            groups[len(label)].add(label)
+        return total_masi_distance(self.pairs)
 
+    def after(self, changes):
+        pairs = self.pairs.copy()
+
+        def shift(counted, times, a_growth, b_growth, gain):
+            for (a_size, b_size, shared), count in counted.items():
+                pairs[a_size, b_size, shared] -= times * count
+                pairs[a_size + a_growth, b_size + b_growth, shared + gain] += times * count
+
+        # Start as if each batch kept its overlaps, and no other label changed. That's so for its
+        # pairs with the labels that are in no batch.
+        batches = self.batches(changes)
+        for batch in batches:
+            if batch.growth:
+                shift(batch.sets.count_pairs(self.sets), 2, batch.growth, 0, 0)
+
+        # Then take that back for the pairs within the batches, and shift those by what's true.
+        for a, b in combinations_with_replacement(batches, 2):
+            gain = len(a.new & b.new) - len(a.old & b.old)
+            if a.growth or b.growth or gain:
+                counted, ends = a.sets.count_pairs(b.sets), 1 if a is b else 2
+                shift(counted, -ends, a.growth, 0, 0)
+                shift(counted, -ends, 0, b.growth, 0)
+                shift(counted, ends, a.growth, b.growth, gain)
+
+        return self.distance, total_masi_distance(pairs), changes.keys()
+
+    def batches(self, changes):
+        """Groups the labels that change, or have a category that moves. Small batches come first."""
+        moving = frozenset().union(*(set(old).symmetric_difference(new) for old, new in changes.items()))
+        found = defaultdict(dict)
+        for label in set(changes).union(*(self.labels_with[category] for category in moving)):
+            old, new = moving.intersection(label), moving.intersection(changes.get(label, label))
+            found[old, new][label] = self.counts[label]
+        return [Batch(*key, found[key]) for key in sorted(found, key=lambda key: len(found[key]))]
+
+    @cached_property
+    def labels_with(self):
+        found = defaultdict(list)
+        for label in self.counts:
+            for category in label:
+                found[category].append(label)
+        return found
+
+
+class Batch:
+    """Labels that change alike. Of the categories that move, each has `old` before and `new` after."""
+
+    def __init__(self, old, new, counts):
+        self.old, self.new = old, new
+        self.growth = len(new) - len(old)
+        self.sets = Sets(counts)
+
+
+class Sets:
+    """Labels and their counts, laid out so that many pairs of them can be compared at once."""
+
+    def __init__(self, counts):
+        self.counts = counts
+
+    def count_pairs(self, others):
+        """Counts the pairs of one of these and one of `others`, by their sizes and their overlap."""
         pairs = Counter()
-        for label, count in self.counts.items():
-            for size, group in groups.items():
-                for shared, others in enumerate(group.count_by_overlap(label)):
-                    if others:
-                        pairs[len(label), size, shared] += count * others
+        for (size, count), columns in self.blocks:
+            for other_size, group in others.groups.items():
+                for shared, found in enumerate(group.count_by_overlap(columns)):
+                    if found:
+                        pairs[size, other_size, shared] += count * found
+        return pairs
 
-        # That counted each pair from both ends, and each label with itself, at no distance.
-        return sum(count * masi_distance(*sizes) for sizes, count in pairs.items()) / 2
+    @cached_property
+    def blocks(self):
+        """Labels of one size and count, in columns: their first categories, their second, and so on."""
+        alike = defaultdict(list)
+        for label, count in self.counts.items():
+            alike[len(label), count].append(label)
+        return [
+            (key, list(zip(*labels[at : at + BLOCK])))
+            for key, labels in alike.items()
+            for at in range(0, len(labels), BLOCK)
+        ]
+
+    @cached_property
+    def groups(self):
+        by_size = defaultdict(dict)
+        for label, count in self.counts.items():
+            by_size[len(label)][label] = count
+        return {size: SetGroup(counts) for size, counts in by_size.items()}
 
 
 class SetGroup:
-    """Many sets, with one bit for each, so that a label can be compared with all of them at once."""
+    """Many sets, with one bit for each, so that labels can be compared with all of them at once."""
 
-    def __init__(self):
+    def __init__(self, counts):
         self.size = 0
-        self.holders = defaultdict(int)  # For each category, the sets that have it.
+        holders = defaultdict(int)  # For each category, the sets that have it.
+        for label, count in counts.items():
+            bits = ((1 << count) - 1) << self.size
+            self.size += count
+            for category in label:
+                holders[category] |= bits
+        nobody = bytes((self.size + 7) // 8)
+        self.holders = defaultdict(lambda: nobody)
+        self.holders.update((category, bits.to_bytes(len(nobody))) for category, bits in holders.items())
 
-    def add(self, label):
-        for category in label:
-            self.holders[category] |= 1 << self.size
-        self.size += 1
-
-    def count_by_overlap(self, label):
-        """Returns how many of the sets share no categories with `label`, how many share one, and so on."""
-        at_least = [(1 << self.size) - 1] + [0] * len(label)
-        for done, category in enumerate(label):
-            holders = self.holders[category]
-            for shared in range(done, -1, -1):
-                at_least[shared + 1] |= at_least[shared] & holders
-        totals = [sets.bit_count() for sets in at_least] + [0]
+    def count_by_overlap(self, columns):
+        """Pairs a block's labels with the sets. Returns how many pairs share nothing, one category, and so on."""
+        at_least = []  # With one bit for each pair: those that share one category or more, two or more...
+        for column in columns:
+            carry = holders = int.from_bytes(b"".join(map(self.holders.__getitem__, column)))
+            for level, had in enumerate(at_least):
+                at_least[level] = had | carry
+                carry = had & holders
+            if carry:
+                at_least.append(carry)
+        totals = [self.size * len(columns[0]), *(pairs.bit_count() for pairs in at_least), 0]
         return [total - more for total, more in pairwise(totals)]
+
+
+def total_masi_distance(pairs):
+    # They count each pair from both ends, and each label with itself, at no distance.
+    return Fraction(sum(count * masi_distance(*sizes) for sizes, count in pairs.items() if count), 2)
 
 
 @cache
@@ -109,7 +209,9 @@ def masi_distance(a_size, b_size, shared):
 
 
 # Each is made from a count of every label. `distance` is between two different labels, and
-# `total_distance` adds that up over all pairs of the labels that were counted.
+# `total_distance` adds that up over all pairs of the labels that were counted. `after` takes a dict
+# of labels to replace. It returns the new `distance`, the new total, and the labels that moved: any
+# two others are as far apart as they were.
 METRICS = {Measure.nominal: Nominal, Measure.ordinal: Ordinal, Measure.masi: Masi}
 
 
@@ -124,6 +226,9 @@ class Question:
         self.metric = METRICS[measure](counts)
         self.expected = Fraction(self.metric.total_distance(), counts.total() - 1) if counts else 0
 
+    def observed(self):
+        return sum(len(at) * self.observed_in(unit) for unit, at in self.positions.items())
+
     def observed_in(self, unit):
         return sum(weight * self.metric.distance(a, b) for a, b, weight in differing_pairs(unit))
 
@@ -137,6 +242,51 @@ class Question:
                 left = 0 if a_merged == b_merged else self.metric.distance(a_merged, b_merged)
                 amounts[pair] += weight * (distance - left)
         return amounts
+
+
+class Scorer:
+    """Scores a question with some labels replaced, by going over just the pairs that are affected."""
+
+    def __init__(self, question):
+        self.metric = question.metric
+        self.observed = question.observed()
+        self.partners = defaultdict(Counter)  # For each label, the weight of its pairs with each other.
+        for unit, positions in question.positions.items():
+            for a, b, weight in differing_pairs(unit):
+                self.partners[a][b] += len(positions) * weight
+                self.partners[b][a] = self.partners[a][b]
+
+    @staticmethod
+    def new(measure, units):
+        return Scorer(Question(measure, units))
+
+    def score_with(self, changes):
+        changes = {tuple(old): tuple(new) for old, new in changes}
+        distance, total_distance, moved = self.metric.after(changes)
+        if total_distance == 0:
+            return None
+
+        observed = self.observed
+        for a in moved:
+            new_a = changes.get(a, a)
+            for b, weight in self.partners.get(a, {}).items():
+                if b in moved and b < a:
+                    continue  # It's counted from its other end.
+                new_b = changes.get(b, b)
+                before = self.metric.distance(a, b)
+                after = 0 if new_a == new_b else distance(new_a, new_b)
+                if before != after:
+                    observed += weight * (after - before)
+        return to_ratio(1 - observed / Fraction(total_distance, self.metric.counts.total() - 1))
+
+
+def recounted(counts, changes):
+    found = counts.copy()
+    for old in changes:
+        del found[old]
+    for old, new in changes.items():
+        found[new] += counts[old]
+    return found
 
 
 def differing_pairs(unit):
@@ -170,8 +320,7 @@ def score(measure, units):
     question = Question(measure, units)
     if question.expected == 0:
         return None
-    observed = sum(len(at) * question.observed_in(unit) for unit, at in question.positions.items())
-    return to_ratio(1 - observed / question.expected)
+    return to_ratio(1 - question.observed() / question.expected)
 
 
 def confusions(measure, units):

@@ -39,9 +39,24 @@ pub data Coding { measure: Measure, units: List<Unit>, sources: List<Size> }
 // The cost is what the submission's disagreements take off alpha, added up over the questions.
 pub data Dispute { submission: Size, cost: Ratio }
 
+// Labels to replace, each with what takes its place.
+pub type Changes = Map<Label, Label>
+
+pub spec fn with_changes(units: [[Label]], changes: Changes) -> [[Label]] {
+  units.map(unit => unit.map(label => changes.get(label) else label))
+}
+
+// One question's units, which Python keeps, so that they needn't be sent again for each merge.
+pub foreign type Scorer
+
 pub port Alpha {
   // Returns none if no two labels differ, since chance would then agree every time too.
   score(measure: Measure, units: [Unit]) readonly -> Ratio?
+
+  Scorer.new(measure: Measure, units: [Unit]) readonly -> Scorer
+
+  // The score of `with_changes(units, changes)`. The scorer's own units stay as they are.
+  Scorer.score_with(self, changes: Changes) readonly -> Ratio?
 
   // Every pair that was mixed up, costliest first. Ties are in the order of the categories.
   confusions(measure: Measure, units: [Unit]) readonly -> List<Confusion>

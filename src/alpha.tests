@@ -79,6 +79,26 @@ test "scores match the definition" (measure: Measure, drawn: model.Units) {
   expect Alpha.score(measure, units) == model.alpha(measure, units)?.ratio()
 }
 
+// Each change picks one of the labels in use, so labels can swap, grow, shrink or become one.
+test "a scorer matches the definition, whatever is replaced, and is left as it was" (
+  measure: Measure,
+  drawn: model.Units,
+  replacements: List<(u8, model.Picks)>,
+) {
+  width = each(model.Width.all)
+  units = model.units(measure, width, drawn)
+  (all, scorer) = (model.all_labels(units), Scorer(measure, units))
+  var changes = Changes()
+  for (pick, new) in replacements {
+    if all.is_empty() { break }
+    changes[all[Int(pick) % all.size]] = model.label(measure, width, new)
+  }
+
+  changed: List<Unit> = units.map(unit => unit.map(label => changes.get(label) else label))
+  expect scorer.score_with(changes) == model.alpha(measure, changed)?.ratio()
+  expect scorer.score_with(Changes()) == model.alpha(measure, units)?.ratio()
+}
+
 test "on a scale, one far miss can do more damage than two near ones" {
   units = units_of("11 22 33 44 12 21 14")
   expect Alpha.confusions(:nominal, units).map(pair => (pair.first, pair.second))

@@ -1,5 +1,5 @@
 // Everything that the report says, before it's put into words.
-import ./alpha { Alpha, Coding, Confusion, Label, Measure }
+import ./alpha { Alpha, Coding, Confusion, Label, Measure, Scorer }
 import ./analysts { Comparison }
 import ./codebook { Question }
 import ./discussion { Agenda }
@@ -139,10 +139,10 @@ fn examine(
 
   // However many pairs are listed, Python isn't given all of the labels again for each.
   claim Alpha.confusions.calls.size <= 1 and Alpha.score.calls.size <= 1
+  claim Scorer.new.calls.size <= 1
 
   confusions = Alpha.confusions(coding.measure, coding.units)
-  pairs = shortlist(coding.measure, confusions, top)
-    .map(confusion => confused_pair(confusion, question, coding, submissions))
+  pairs = confused_pairs(shortlist(coding.measure, confusions, top), question, coding, submissions)
   score = Score.of_units(coding.measure, coding.units)
   Finding {
     question,
@@ -154,21 +154,26 @@ fn examine(
   }
 }
 
-fn confused_pair(
-  confusion: Confusion,
+fn confused_pairs(
+  confusions: [Confusion],
   question: Question,
   coding: Coding,
   submissions: [Submission],
-) -> ConfusedPair {
-  claim is_true_merge(result, question.categories, coding.measure, coding.units)
+) -> List<ConfusedPair> {
+  claim has_true_merges(result, question.categories, coding.measure, coding.units)
 
-  ConfusedPair {
-    first: question.categories[confusion.first],
-    second: question.categories[confusion.second],
-    cost: confusion.cost,
-    if_merged: merging.score(coding.measure, coding.units, confusion.first, confusion.second),
-    submissions: confusion.units.map(unit => submissions[coding.sources[unit]].id),
-  }
+  merges = confusions.map(confusion => (confusion.first, confusion.second))
+  scores = merging.scores(coding.measure, coding.units, merges)
+  List.filled_by(confusions.size, at => {
+    confusion = confusions[at]
+    ConfusedPair {
+      first: question.categories[confusion.first],
+      second: question.categories[confusion.second],
+      cost: confusion.cost,
+      if_merged: scores[at],
+      submissions: confusion.units.map(unit => submissions[coding.sources[unit]].id),
+    }
+  })
 }
 
 // The costliest pairs, and the costliest that can be merged. On a scale, far misses cost the most,

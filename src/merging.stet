@@ -1,5 +1,5 @@
 // What a question's score would be if two of its categories were one.
-import ./alpha { Category, Label, Measure, Unit }
+import ./alpha { Category, Changes, Label, Measure, Scorer, Unit }
 import ./scoring { Score }
 
 // Steps of a scale have to be neighbours, or the merged one would have no place in the order.
@@ -7,8 +7,7 @@ pub fn is_possible(measure: Measure, first: Category, second: Category) -> Bool 
   measure != :ordinal or (first - second).abs() == 1
 }
 
-// A merge has the score of the relabelled units, by the same measure. Only steps of a scale that
-// aren't neighbours have none.
+// A merge is scored by a scorer that was given just these units and this measure.
 pub spec fn is_merged_score(
   if_merged: Score?,
   measure: Measure,
@@ -16,23 +15,103 @@ pub spec fn is_merged_score(
   kept: Category,
   dropped: Category,
 ) -> Bool {
-  if measure == :ordinal and kept != dropped + 1 and dropped != kept + 1 {
-    if_merged is none
-  } else {
-    if_merged is some(found)
-      and scoring.is_score_of(
-        found,
-        measure,
-        units.map(unit => unit.map(label => merged(label, kept, dropped))),
-      )
+  any Scorer.new(used, given) returned scorer {
+    used == measure
+      and given == units
+      and is_merged_score_by(scorer, if_merged, measure, units, kept, dropped)
   }
 }
 
-pub fn score(measure: Measure, units: [Unit], kept: Category, dropped: Category) -> Score? {
-  claim is_merged_score(result, measure, units, kept, dropped)
+// A merge has the score of the relabelled units. That's what Python answered for changes that give
+// just those units, and if it's undefined, it has the right reason. Only steps of a scale that
+// aren't neighbours have none.
+spec fn is_merged_score_by(
+  scorer: Scorer,
+  if_merged: Score?,
+  measure: Measure,
+  units: [[Label]],
+  kept: Category,
+  dropped: Category,
+) -> Bool {
+  relabelled = units.map(unit => unit.map(label => merged(label, kept, dropped)))
+  if measure == :ordinal and kept != dropped + 1 and dropped != kept + 1 {
+    if_merged is none
+  } else {
+    if_merged is some(found) and match found {
+      :alpha(exact) => scoring.has_variation(relabelled)
+        and any Scorer.score_with(asked, changes) returned answer {
+          identical(asked, scorer)
+            and alpha.with_changes(units, changes) == relabelled
+            and answer == exact
+        }
+      :no_pairs => relabelled.size == 0
+      :no_variation => relabelled.size > 0 and not scoring.has_variation(relabelled)
+    }
+  }
+}
+
+// Each pair is a category to keep and one to drop, and is merged by itself.
+pub fn scores(measure: Measure, units: [Unit], pairs: [(Category, Category)]) -> List<Score?> {
+  claim result.size == pairs.size
+  claim every at, pair in pairs { is_merged_score(result[at], measure, units, pair.0, pair.1) }
+
+  if pairs.is_empty() { return [] }
+  scorer = Scorer(measure, units)
+  in_use = labels_in(units)
+  pairs.map(pair => score(scorer, measure, units, in_use, pair.0, pair.1))
+}
+
+// There can be thousands of pairs, so this goes through the labels in use and not the units.
+fn score(
+  scorer: Scorer,
+  measure: Measure,
+  units: [Unit],
+  in_use: [Label],
+  kept: Category,
+  dropped: Category,
+) -> Score? {
+  proved require are_labels_in(in_use, units)
+
+  claim is_merged_score_by(scorer, result, measure, units, kept, dropped)
 
   if not is_possible(measure, kept, dropped) { return none }
-  Score.of_units(measure, units.map(unit => unit.map(label => merged(label, kept, dropped))))
+  if units.is_empty() { return :no_pairs }
+  first = merged(units[0][0], kept, dropped)
+  if in_use.all(label => merged(label, kept, dropped) == first) { return :no_variation }
+  changes = changes_to_merge(in_use, kept, dropped)
+  :alpha(scorer.score_with(changes) else panic("labels that differ have a score"))
+}
+
+spec fn are_labels_in(in_use: [Label], units: [[Label]]) -> Bool {
+  (every unit in units {
+    every label in unit { in_use.has(label) }
+  })
+    and every label in in_use {
+      any unit in units { unit.has(label) }
+    }
+}
+
+// Each label once.
+fn labels_in(units: [Unit]) -> List<Label> {
+  claim are_labels_in(result, units)
+
+  var found = Set<Label>()
+  for unit in units { found.extend(unit) }
+  found.keys()
+}
+
+fn changes_to_merge(in_use: [Label], kept: Category, dropped: Category) -> Changes {
+  claim every label in in_use {
+    (result.get(label) else label) == merged(label, kept, dropped)
+  }
+
+  var changes = Changes()
+  for label in in_use {
+    new = merged(label, kept, dropped)
+    if new != label { changes[label] = new }
+  }
+
+  changes
 }
 
 fn merged(label: Label, kept: Category, dropped: Category) -> Label {

@@ -7,14 +7,18 @@ import ./scoring
 expect merged([1, 2, 3], 0, 3) == [0, 1, 2]
 expect merged([1, 2, 3], 1, 3) == [1, 2]
 
+fn score_if_merged(measure: Measure, units: [Unit], kept: Category, dropped: Category) -> Score? {
+  scores(measure, units, [(kept, dropped)])[0]
+}
+
 test "merging the only two categories in use leaves no score, and not a perfect one" {
-  expect score(each(Measure.all), [[[0], [1]], [[1], [1]]], 0, 1) == :no_variation
+  expect score_if_merged(each(Measure.all), [[[0], [1]], [[1], [1]]], 0, 1) == :no_variation
 }
 
 test "a merge can lower the score, since chance then agrees more often" {
   units: List<Unit> = [[[0], [0]], [[0], [0]], [[1], [1]], [[1], [1]], [[0], [1]], [[0], [2]]]
   expect Score.of_units(:nominal, units) == :alpha(Ratio(19, 41))
-  expect score(:nominal, units, 0, 1) == :alpha(Ratio(0, 1))
+  expect score_if_merged(:nominal, units, 0, 1) == :alpha(Ratio(0, 1))
 }
 
 // Reads the drawn labels as a user's files, in which category i is called names[i].
@@ -40,7 +44,7 @@ test "a merge scores the same as relabelled files do" (
   units = model.units(kind.measure, width, drawn)
   (kept, dropped) = (width.category(pair.0), width.category(pair.1))
   var names = List.filled_by(width.categories, at => "{at}")
-  predicted = score(kind.measure, read_as(kind, units, names), kept, dropped)
+  predicted = score_if_merged(kind.measure, read_as(kind, units, names), kept, dropped)
   if kind == :ordered and kept != dropped + 1 and dropped != kept + 1 {
     expect predicted == none
     return
