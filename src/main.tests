@@ -1,6 +1,6 @@
 // These tests run the real main, and the real Python, on a simulated machine.
 import random
-import server/scenarios { CommandResult, run_command, write_file }
+import server/scenarios { CommandResult, run_command }
 import ./model { Width }
 import ./model_report { Consultation, Drawn }
 
@@ -8,19 +8,26 @@ const example_codebook: [u8] = embed "../example/codebook.csv"
 const example_labels: [u8] = embed "../example/labels.csv"
 const example_report: [u8] = embed "../example/report.txt"
 
-fn with_tool(scene: fn()) {
-  scenarios.run(main, autostart: false, () => {
-    write_file("codebook.csv", example_codebook)
-    write_file("labels.csv", example_labels)
-    write_file("one.csv", "question,kind,categories\nq,unordered,a;b;c\n")
-    scene()
-  })
+// Runs the command on a new machine, which has just these files.
+fn run_among(files: [(Str, [u8])], arguments: Str) -> CommandResult {
+  var outcome: CommandResult? = none
+  scenarios.run(main, autostart: false, files: files, () => { outcome = run_command(arguments) })
+  outcome else panic("the scene runs the command")
 }
 
-// Runs the command on rows such as "S1,Ann,a", for the question in one.csv.
+// Runs `agreement codebook.csv labels.csv`, where those files have these contents.
+fn run_files(book: [u8], rows: [u8], options: Str = "") -> CommandResult {
+  run_among([("codebook.csv", book), ("labels.csv", rows)], "codebook.csv labels.csv {options}")
+}
+
+// A codebook with these rows under its header.
+fn codebook_of(questions: Str) -> Text { "question,kind,categories\n{questions}\n" }
+
+const one_question = codebook_of("q,unordered,a;b;c")
+
+// Short for running on rows such as "S1,Ann,a S1,Bo,b", which answer `one_question`.
 fn run_rows(rows: Str, options: Str = "") -> CommandResult {
-  write_file("rows.csv", "submission,analyst,q\n{rows.replace(" ", "\n")}")
-  run_command("one.csv rows.csv {options}")
+  run_files(one_question, "submission,analyst,q\n{rows.replace(" ", "\n")}", options)
 }
 
 fn refusal(message: Str) -> CommandResult {
@@ -28,10 +35,8 @@ fn refusal(message: Str) -> CommandResult {
 }
 
 test "the example's report" with scenarios {
-  with_tool(() => {
-    expect run_command("codebook.csv labels.csv")
-      == CommandResult { exit_code: 1, stdout: example_report.utf8_lossy() }
-  })
+  expect run_files(example_codebook, example_labels)
+    == CommandResult { exit_code: 1, stdout: example_report.utf8_lossy() }
 }
 
 test "the whole report matches the model's" (drawn: Drawn) with scenarios {
@@ -57,24 +62,19 @@ test "the whole report matches the model's, when --same joins each analyst's nam
 
 fn expect_model_report(expected: Consultation, joins: Str = "") {
   drawn = expected.drawn
-  with_tool(() => {
-    write_file("codebook.csv", expected.codebook())
-    write_file("labels.csv", expected.labels())
-    command = "codebook.csv labels.csv --threshold {drawn.threshold} --top {drawn.top} {joins}"
-    for with_analysts in [false, true] {
-      result = run_command(if with_analysts { "{command} --analysts" } else { command })
-      lines = result.stdout.lines().map(line => line.words().list().join(" "))
-      expect lines.filter(line => not line.is_empty()) == expected.report(with_analysts)
-      expect result.exit_code == expected.exit_code() and result.stderr == ""
-    }
-  })
+  options = "--threshold {drawn.threshold} --top {drawn.top} {joins}"
+  for with_analysts in [false, true] {
+    flag = if with_analysts { "--analysts" } else { "" }
+    result = run_files(expected.codebook(), expected.labels(), "{options} {flag}")
+    lines = result.stdout.lines().map(line => line.words().list().join(" "))
+    expect lines.filter(line => not line.is_empty()) == expected.report(with_analysts)
+    expect result.exit_code == expected.exit_code() and result.stderr == ""
+  }
 }
 
 test "renaming or swapping analysts changes only their names in the report" with scenarios {
-  with_tool(() => {
-    write_file("renamed.csv", with_new_names(example_labels))
-    expect run_command("codebook.csv renamed.csv").stdout == with_new_names(example_report)
-  })
+  expect run_files(example_codebook, with_new_names(example_labels)).stdout
+    == with_new_names(example_report)
 }
 
 fn with_new_names(text: [u8]) -> Text {
@@ -82,15 +82,13 @@ fn with_new_names(text: [u8]) -> Text {
 }
 
 test "the exit code says whether the threshold was reached" with scenarios {
-  with_tool(() => {
-    rows = "1,Ann,a 1,Bo,a 2,Ann,b 2,Bo,b 3,Ann,c 3,Bo,b"  // Alpha is 6/11, or 0.5454.
-    expect run_rows(rows).exit_code == 1
-    expect run_rows(rows, "--threshold 0.545").exit_code == 0
-    expect run_rows(rows, "--threshold 0.546").exit_code == 1
-    for bad in ["0", "1.001", "0.6667", "high"] {
-      expect run_rows(rows, "--threshold {bad}").exit_code == 2
-    }
-  })
+  rows = "1,Ann,a 1,Bo,a 2,Ann,b 2,Bo,b 3,Ann,c 3,Bo,b"  // Alpha is 6/11, or 0.5454.
+  expect run_rows(rows).exit_code == 1
+  expect run_rows(rows, "--threshold 0.545").exit_code == 0
+  expect run_rows(rows, "--threshold 0.546").exit_code == 1
+  for bad in ["0", "1.001", "0.6667", "high"] {
+    expect run_rows(rows, "--threshold {bad}").exit_code == 2
+  }
 }
 
 test "the exit code is 0 only if every question passes, wherever the one that doesn't comes"
@@ -103,30 +101,22 @@ test "the exit code is 0 only if every question passes, wherever the one that do
     rows += "{reading},{[p, q, r].map(column => columns[column][at..at + 1]).join(",")}\n"
   }
 
-  with_tool(() => {
-    write_file(
-      "three.csv",
-      "question,kind,categories\np,unordered,a;b\nq,ordered,a;b\nr,multiple,a;b",
-    )
-    write_file("rows.csv", rows)
-    expect run_command("three.csv rows.csv").exit_code == if (p, q, r) == (0, 0, 0) { 0 } else { 1 }
-  })
+  book = codebook_of("p,unordered,a;b\nq,ordered,a;b\nr,multiple,a;b")
+  expect run_files(book, rows).exit_code == if (p, q, r) == (0, 0, 0) { 0 } else { 1 }
 }
 
 test "the report's verdicts follow the threshold, for questions and for merges" with scenarios {
-  with_tool(() => {
-    expect says("0.599", "0.599  passed\n")
-    expect says("0.599", "3 of 4 questions passed, with an alpha of at least 0.599.\n")
-    expect says("0.6", "0.599  weak\n") and says("0.827", "0.826  weak\n")
-    expect says("0.648", "0.648 (would pass)") and says("0.649", "0.648 (wouldn't pass)")
-    expect says("0.921", "0.921 (would pass)") and says("0.922", "0.921 (wouldn't pass)")
-    expect says("1", "1.000 (would pass)")
-  })
+  expect says("0.599", "0.599  passed\n")
+  expect says("0.599", "3 of 4 questions passed, with an alpha of at least 0.599.\n")
+  expect says("0.6", "0.599  weak\n") and says("0.827", "0.826  weak\n")
+  expect says("0.648", "0.648 (would pass)") and says("0.649", "0.648 (wouldn't pass)")
+  expect says("0.921", "0.921 (would pass)") and says("0.922", "0.921 (wouldn't pass)")
+  expect says("1", "1.000 (would pass)")
 }
 
 // Whether the example's report has these words, at this threshold.
 fn says(threshold: Str, words: Str) -> Bool {
-  run_command("codebook.csv labels.csv --threshold {threshold}").stdout.contains(words)
+  run_files(example_codebook, example_labels, "--threshold {threshold}").stdout.contains(words)
 }
 
 // alpha.tests works this score out by hand.
@@ -137,111 +127,104 @@ test "a scale's order is the codebook's, whatever its steps are called" with sce
     rows += "{id},Ann,{steps[ann]}\n{id},Bo,{steps[bo]}\n"
   }
 
-  with_tool(() => {
-    write_file("scale.csv", "question,kind,categories\nq,ordered,{steps.join(";")}\n")
-    write_file("rows.csv", rows)
-    expect run_command("scale.csv rows.csv").stdout.contains("q: alpha is exactly 155/624.\n")
-  })
+  book = codebook_of("q,ordered,{steps.join(";")}")
+  expect run_files(book, rows).stdout.contains("q: alpha is exactly 155/624.\n")
 }
 
 test "one category, or no labels at all, is undefined and isn't passed" with scenarios {
-  with_tool(() => {
-    for rows in ["1,Ann,a 1,Bo,a 2,Ann,a 2,Bo,a", "1,Ann, 1,Bo,", ""] {
-      result = run_rows(rows, "--threshold 0.001")
-      expect result.exit_code == 1 and result.stdout.contains("undefined  not passed")
-    }
-  })
+  for rows in ["1,Ann,a 1,Bo,a 2,Ann,a 2,Bo,a", "1,Ann, 1,Bo,", ""] {
+    result = run_rows(rows, "--threshold 0.001")
+    expect result.exit_code == 1 and result.stdout.contains("undefined  not passed")
+  }
 }
 
 test "a merge that leaves one category isn't offered as a way to pass" with scenarios {
-  with_tool(() => {
-    result = run_rows("1,Ann,a 1,Bo,b 2,Ann,a 2,Bo,a")
-    expect result.stdout.contains("a / b          1.000  undefined (wouldn't pass)  1\n")
-  })
+  result = run_rows("1,Ann,a 1,Bo,b 2,Ann,a 2,Bo,a")
+  expect result.stdout.contains("a / b          1.000  undefined (wouldn't pass)  1\n")
 }
 
 test "long lists are cut short, and say so" with scenarios {
-  with_tool(() => {
-    var rows = "lone,Ann,a 0,Ann,a 0,Bo,b"
-    for id in 1..=6 { rows += " {id},Ann,b {id},Bo,c" }
-    report = run_rows(rows, "--top 1").stdout
-    expect report.contains("b / c") and not report.contains("a / b")
-    expect report.contains("1, 2, 3, 4 and 2 more\n  ... and 1 more, which a higher --top shows.\n")
-    expect report.ends_with("[b]\n  ... and 6 more, which a higher --top shows.\n")
-    expect run_rows(rows, "--top 0").exit_code == 2
-  })
+  var rows = "lone,Ann,a 0,Ann,a 0,Bo,b"
+  for id in 1..=6 { rows += " {id},Ann,b {id},Bo,c" }
+  report = run_rows(rows, "--top 1").stdout
+  expect report.contains("b / c") and not report.contains("a / b")
+  expect report.contains("1, 2, 3, 4 and 2 more\n  ... and 1 more, which a higher --top shows.\n")
+  expect report.ends_with("[b]\n  ... and 6 more, which a higher --top shows.\n")
+  expect run_rows(rows, "--top 0").exit_code == 2
 }
 
 test "a file that can't be used is named, and nothing is scored" with scenarios {
-  with_tool(() => {
-    expect run_command("one.csv x") == refusal("x: no such file or folder")
-    expect run_command("labels.csv one.csv")
-      == refusal("labels.csv, line 1: there's no column named \"question\"")
-    expect run_rows("1,Ann,a 1,Ann,a")
-      == refusal("rows.csv, line 3: Ann already labelled 1, on line 2")
-    write_file("latin.csv", concat(["submission,analyst,q\n1,Zo", [0xeb], ",a"]))
-    expect run_command("one.csv latin.csv") == refusal("latin.csv: it isn't UTF-8 text")
-  })
+  latin = concat(["submission,analyst,q\n1,Zo", [0xeb], ",a"])
+  files: List<(Str, [u8])> = [
+    ("one.csv", one_question),
+    ("labels.csv", example_labels),
+    ("rows.csv", "submission,analyst,q\n1,Ann,a\n1,Ann,a"),
+    ("latin.csv", latin),
+  ]
+
+  expect run_among(files, "one.csv x") == refusal("x: no such file or folder")
+  expect run_among(files, "labels.csv one.csv")
+    == refusal("labels.csv, line 1: there's no column named \"question\"")
+  expect run_among(files, "one.csv rows.csv")
+    == refusal("rows.csv, line 3: Ann already labelled 1, on line 2")
+  expect run_among(files, "one.csv rows.csv --same Ann=Bo")
+    == refusal("--same names \"Bo\", who is on no row of rows.csv")
+  expect run_among(files, "one.csv latin.csv") == refusal("latin.csv: it isn't UTF-8 text")
 }
 
 test "two ditto marks can't hide a disagreement, or a question" with scenarios {
-  with_tool(() => {
-    rows = "1,Ann,a, 1,Bo,a, 2,Ann,b, 2,Bo,b,late 3,Ann,a,\" 3,Bo,b,\""
-    write_file("ditto.csv", "submission,analyst,q,notes\n{rows.replace(" ", "\n")}")
-    expect run_command("one.csv ditto.csv") == ditto_refusal("ditto.csv", 6, 4)
+  rows = "1,Ann,a, 1,Bo,a, 2,Ann,b, 2,Bo,b,late 3,Ann,a,\" 3,Bo,b,\""
+  expect run_files(one_question, "submission,analyst,q,notes\n{rows.replace(" ", "\n")}")
+    == ditto_refusal("labels.csv", 6, 4)
 
-    write_file("book.csv", "question,kind,categories,notes\np,ordered,a,\"\nq,ordered,a,\"\n")
-    expect run_command("book.csv labels.csv") == ditto_refusal("book.csv", 2, 4)
-  })
+  book = "question,kind,categories,notes\np,ordered,a,\"\nq,ordered,a,\"\n"
+  expect run_files(book, example_labels) == ditto_refusal("codebook.csv", 2, 4)
 }
 
 test "a hidden row is refused when its only label is a set of topics" with scenarios {
-  rows = "S1,Ann,rent,\nS1,Bob,rent,\nS2,Ann,bonds,\nS2,Bob,bonds,\nS3,Ann,rent,\"\nS3,Cy,rent; bonds,\"\n"
-  with_tool(() => {
-    write_file("codebook.csv", "question,kind,categories\ntopics,multiple,rent; bonds\n")
-    write_file("labels.csv", "submission,analyst,topics,note\n{rows}")
-    expect run_command("codebook.csv labels.csv") == ditto_refusal("labels.csv", 6, 4)
+  book = codebook_of("topics,multiple,rent; bonds")
+  rows = """
+    submission,analyst,topics,note
+    S1,Ann,rent,
+    S1,Bob,rent,
+    S2,Ann,bonds,
+    S2,Bob,bonds,
+    S3,Ann,rent,"
+    S3,Cy,rent; bonds,"
 
-    write_file(
-      "labels.csv",
-      "submission,analyst,topics,note\n{rows.replace("\"\nS3", "\"late\nS3")}",
-    )
-    expect run_command("codebook.csv labels.csv")
-      == refusal("labels.csv, line 6: the quote that opens column 4 runs on into another row")
-  })
+    """
+  expect run_files(book, rows) == ditto_refusal("labels.csv", 6, 4)
+  expect run_files(book, rows.replace("\"\nS3", "\"late\nS3"))
+    == refusal("labels.csv, line 6: the quote that opens column 4 runs on into another row")
 }
 
 test "a doubled space or an invisible mark doesn't make a new analyst or submission"
     with scenarios {
-  with_tool(() => {
-    write_file("twice.csv", "submission,analyst,q\n1,Ann Lee,a\n1,Ann  Lee,a\n")
-    expect run_command("one.csv twice.csv")
-      == refusal("twice.csv, line 3: Ann  Lee already labelled 1, on line 2")
+  expect run_files(one_question, "submission,analyst,q\n1,Ann Lee,a\n1,Ann  Lee,a\n")
+    == refusal("labels.csv, line 3: Ann  Lee already labelled 1, on line 2")
 
-    // A byte-order mark ends up here when one file is added to the end of another.
-    result = run_rows("1,Ann,a 1,Bo,a 2,Ann,b 2,Bo,b 3,Ann,a \u{feff}3,Bo,b")
-    expect result.exit_code == 1 and result.stdout.contains("q: alpha is exactly 4/9.\n")
-  })
+  // A byte-order mark ends up here when one file is added to the end of another.
+  result = run_rows("1,Ann,a 1,Bo,a 2,Ann,b 2,Bo,b 3,Ann,a \u{feff}3,Bo,b")
+  expect result.exit_code == 1 and result.stdout.contains("q: alpha is exactly 4/9.\n")
 }
 
 test "an id that lost its leading zeros is refused, with both spellings and their lines"
     with scenarios {
-  with_tool(() => {
-    rows = "001,Ann,oppose\n001,Bob,oppose\n002,Ann,support\n002,Bob,support\n"
-    expect run_stances("{rows}003,Ann,oppose\n3,Bob,support\n") == refusal(
-      "labels.csv, line 7: the submission 3 differs only in leading zeros from 003, on line 6"
-    )
-    expect run_stances("7,Ann,oppose\n{agreed} 007 ,Ann,\n") == refusal(
-      "labels.csv, line 7: the submission 007 differs only in leading zeros from 7, on line 2"
-    )
-    expect run_stances("00,Ann,oppose\n{agreed}0,Bob,support\n") == refusal(
-      "labels.csv, line 7: the submission 0 differs only in leading zeros from 00, on line 2"
-    )
-  })
+  rows = "001,Ann,oppose\n001,Bob,oppose\n002,Ann,support\n002,Bob,support\n"
+  expect run_files(stances, "{stance_header}{rows}003,Ann,oppose\n3,Bob,support\n") == refusal(
+    "labels.csv, line 7: the submission 3 differs only in leading zeros from 003, on line 6"
+  )
+  expect run_files(stances, "{stance_header}7,Ann,oppose\n{agreed} 007 ,Ann,\n") == refusal(
+    "labels.csv, line 7: the submission 007 differs only in leading zeros from 7, on line 2"
+  )
+  expect run_files(stances, "{stance_header}00,Ann,oppose\n{agreed}0,Bob,support\n") == refusal(
+    "labels.csv, line 7: the submission 0 differs only in leading zeros from 00, on line 2"
+  )
 }
 
 test "zeros that are used consistently, or that follow a letter, are kept as typed" with scenarios {
   rows = """
+    submission,analyst,stance
     010,Ann,oppose
     010,Bob,oppose
     100,Ann,support
@@ -269,33 +252,28 @@ test "zeros that are used consistently, or that follow a letter, are kept as typ
         stance: Ann [oppose], Bob [support]
 
     """
-  with_tool(() => {
-    expect run_stances(rows) == CommandResult { exit_code: 1, stdout }
-  })
+  expect run_files(stances, rows) == CommandResult { exit_code: 1, stdout }
 }
 
 test "ids that a reader can tell apart aren't compared" with scenarios {
-  with_tool(() => {
-    expect run_stances("{agreed}1.11,Ann,oppose\n11.1,Bob,support\n")
-      == CommandResult { exit_code: 0, stdout: two_of_four_compared }
-  })
+  expect run_files(stances, "{stance_header}{agreed}1.11,Ann,oppose\n11.1,Bob,support\n")
+    == CommandResult { exit_code: 0, stdout: two_of_four_compared }
 }
 
 test "long titles that differ only at the end aren't compared" with scenarios {
   title = "Auckland District Law Society property committee"
-  with_tool(() => {
-    expect run_stances("{agreed}{title} part 1,Ann,oppose\n{title} part 2,Bob,support\n")
-      == CommandResult { exit_code: 0, stdout: two_of_four_compared }
-  })
+  expect run_files(
+    stances,
+    "{stance_header}{agreed}{title} part 1,Ann,oppose\n{title} part 2,Bob,support\n",
+  ) == CommandResult { exit_code: 0, stdout: two_of_four_compared }
 }
 
 test "the report shows all of a long name" with scenarios {
   suffix = "-committee".repeat(100)
-  with_tool(() => {
-    // Only the widths of the tables' columns change.
-    expect report_with_suffix(suffix).words().list()
-      == report_with_suffix("~").replace("~", suffix).words().list()
-  })
+
+  // Only the widths of the tables' columns change.
+  expect report_with_suffix(one_dispute, suffix).words().list()
+    == report_with_suffix(one_dispute, "~").replace("~", suffix).words().list()
 }
 
 const two_of_four_compared = """
@@ -311,36 +289,31 @@ const two_of_four_compared = """
 
   """
 
+const stances = codebook_of("stance,unordered,oppose; support")
+const stance_header = "submission,analyst,stance\n"
+
 // Two submissions that are enough for a question to pass.
 const agreed = "S1,Ann,oppose\nS1,Bob,oppose\nS2,Ann,support\nS2,Bob,support\n"
 
-fn run_stances(rows: Str) -> CommandResult {
-  write_file("codebook.csv", "question,kind,categories\nstance,unordered,oppose; support\n")
-  write_file("labels.csv", "submission,analyst,stance\n{rows}")
-  run_command("codebook.csv labels.csv")
-}
-
 test "an unscored column is named, without its escape codes" with scenarios {
-  with_tool(() => {
-    write_file("more.csv", "submission,analyst,q,\x1b[2Jnotes\n")
-    expect run_command("one.csv more.csv").stdout.contains("not scored: \u{fffd}[2Jnotes.\n")
-  })
+  result = run_files(one_question, "submission,analyst,q,\x1b[2Jnotes\n")
+  expect result.stdout.contains("not scored: \u{fffd}[2Jnotes.\n")
 }
 
 test "no name from the files can put an escape code or a false line in the report" with scenarios {
   (odd, shown) = ("\x1b[2J\nx", "\u{fffd}[2J\u{fffd}x")
-  with_tool(() => {
-    expect report_with_suffix(odd) == report_with_suffix(shown)
-    expect report_with_suffix(odd).contains("    q{shown}: Ann{shown} [a{shown}], Bo [b]\n")
-  })
+  expect report_with_suffix(one_dispute, odd) == report_with_suffix(one_dispute, shown)
+  expect report_with_suffix(one_dispute, odd)
+    .contains("    q{shown}: Ann{shown} [a{shown}], Bo [b]\n")
 }
 
-// A report in which a question, a category, a submission and an analyst all have this suffix.
-fn report_with_suffix(suffix: Str) -> Text {
-  write_file("book.csv", "question,kind,categories\n\"q#\",unordered,\"a#;b\"".replace("#", suffix))
-  rows = "submission,analyst,\"q#\"\n\"1#\",\"Ann#\",\"a#\"\n\"1#\",Bo,b\n"
-  write_file("rows.csv", rows.replace("#", suffix))
-  run_command("book.csv rows.csv").stdout
+// Rows in which a category, a submission and an analyst all end with #.
+const one_dispute = "\"1#\",\"Ann#\",\"a#\"\n\"1#\",Bo,b\n"
+
+// The report on rows that answer the question "q#", with a suffix in place of each #.
+fn report_with_suffix(rows: Str, suffix: Str, options: Str = "") -> Text {
+  book = codebook_of("\"q#\",unordered,\"a#;b\"").replace("#", suffix)
+  run_files(book, "submission,analyst,\"q#\"\n{rows}".replace("#", suffix), options).stdout
 }
 
 test "a damaged file is scored or refused, and never causes a panic" (
@@ -351,24 +324,17 @@ test "a damaged file is scored or refused, and never causes a panic" (
   var damaged = copy if is_in_codebook { example_codebook } else { example_labels }
   at = Int(position) % damaged.size
   if new_byte is some(byte) { damaged[at] = byte } else { damaged.truncate(at) }
-  with_tool(() => {
-    write_file(if is_in_codebook { "codebook.csv" } else { "labels.csv" }, damaged)
-    result = run_command("codebook.csv labels.csv")
-    expect result.exit_code <= 2 and result.stdout.is_empty() == (result.exit_code == 2)
-  })
-}
+  result = if is_in_codebook {
+    run_files(damaged, example_labels)
+  } else {
+    run_files(example_codebook, damaged)
+  }
 
-// Runs the command with --analysts, on a codebook with these rows.
-fn expect_by_analyst(questions: Str, rows: Str, expected: CommandResult, options: Str = "") {
-  with_tool(() => {
-    write_file("codebook.csv", "question,kind,categories\n{questions}\n")
-    write_file("labels.csv", rows)
-    expect run_command("codebook.csv labels.csv --analysts {options}") == expected
-  })
+  expect result.exit_code <= 2 and result.stdout.is_empty() == (result.exit_code == 2)
 }
 
 test "an analyst who reads a scale high comes first" with scenarios {
-  questions = "support,ordered,strongly oppose; oppose; neutral; support; strongly support"
+  book = codebook_of("support,ordered,strongly oppose; oppose; neutral; support; strongly support")
   rows = """
     submission,analyst,support
     S1,Ann,oppose
@@ -422,11 +388,12 @@ test "an analyst who reads a scale high comes first" with scenarios {
       Cy              4         4         1     4  0.580 (wouldn't pass)  higher 0, lower 1
 
     """
-  expect_by_analyst(questions, rows, CommandResult { exit_code: 1, stdout })
+  expect run_files(book, rows, "--analysts") == CommandResult { exit_code: 1, stdout }
 }
 
 test "habits are swaps for one category, and additions and omissions for several" with scenarios {
-  questions = """
+  book = """
+    question,kind,categories
     submitter,unordered,individual; business; government
     topics,multiple,rent; bonds; repairs; pets
     """
@@ -484,11 +451,12 @@ test "habits are swaps for one category, and additions and omissions for several
       Bob             4         4         1     2  0.250 (wouldn't pass)  omits bonds (1)
 
     """
-  expect_by_analyst(questions, rows, CommandResult { exit_code: 1, stdout })
+  expect run_files(book, rows, "--analysts") == CommandResult { exit_code: 1, stdout }
 }
 
 test "a blank isn't a label, and teams go by each question's own labels" with scenarios {
-  questions = """
+  book = """
+    question,kind,categories
     stance,unordered,for; against
     topics,multiple,rent; bonds
     late,unordered,yes; no
@@ -547,11 +515,12 @@ test "a blank isn't a label, and teams go by each question's own labels" with sc
       Never compared: Hal (1 label).
 
     """
-  expect_by_analyst(questions, rows, CommandResult { exit_code: 1, stdout })
+  expect run_files(book, rows, "--analysts") == CommandResult { exit_code: 1, stdout }
 }
 
 test "an undefined question, or one with nobody compared, still has its section" with scenarios {
-  questions = """
+  book = """
+    question,kind,categories
     confidential,unordered,yes; no
     late,unordered,yes; no
     form,unordered,letter; email
@@ -604,12 +573,12 @@ test "an undefined question, or one with nobody compared, still has its section"
       Ann             2         2         0     2  0.000 (wouldn't pass)
 
     """
-  expect_by_analyst(questions, rows, CommandResult { exit_code: 1, stdout })
+  expect run_files(book, rows, "--analysts") == CommandResult { exit_code: 1, stdout }
 }
 
 test "--top cuts the analysts' table and nothing below it, and --threshold judges it"
     with scenarios {
-  questions = "stance,unordered,for; against; unclear"
+  book = codebook_of("stance,unordered,for; against; unclear")
   rows = """
     submission,analyst,stance
     S1,Zoe,for
@@ -658,16 +627,12 @@ test "--top cuts the analysts' table and nothing below it, and --threshold judge
       Teams never compared with each other: [Zoe; Mia Lee; Ann; Bob], [Cy; Di].
 
     """
-  expect_by_analyst(
-    questions,
-    rows,
-    CommandResult { exit_code: 1, stdout },
-    "--threshold 0.667 --top 3",
-  )
+  expect run_files(book, rows, "--analysts --threshold 0.667 --top 3")
+    == CommandResult { exit_code: 1, stdout }
 }
 
 test "an analyst's place and spelling come from their first row, even a blank one" with scenarios {
-  questions = "stance,unordered,for; against"
+  book = codebook_of("stance,unordered,for; against")
   rows = """
     submission,analyst,stance
     S1,Cy,
@@ -698,54 +663,43 @@ test "an analyst's place and spelling come from their first row, even a blank on
       Cy              2         2         0     2  1.000 (would pass)
 
     """
-  expect_by_analyst(questions, rows, CommandResult { exit_code: 0, stdout })
+  expect run_files(book, rows, "--analysts") == CommandResult { exit_code: 0, stdout }
 }
 
 test "--analysts doesn't change a refusal" with scenarios {
-  expect_by_analyst(
-    "stance,unordered,for; against",
-    "submission,analyst,stance\nS1,Ann,for\nS1,Bob,for\nS2,Ann,against\nS2,ann,against\n",
-    refusal("labels.csv, line 5: ann already labelled S2, on line 4"),
-  )
+  rows = "submission,analyst,stance\nS1,Ann,for\nS1,Bob,for\nS2,Ann,against\nS2,ann,against\n"
+  expect run_files(codebook_of("stance,unordered,for; against"), rows, "--analysts")
+    == refusal("labels.csv, line 5: ann already labelled S2, on line 4")
 }
 
 test "Left and Alpha without are what we get by deleting the analyst's rows" (seed: u64)
     with scenarios {
   drawn = Consultation(Drawn.busy(seed, most_readers: 4), :few)
-  with_tool(() => {
-    write_file("codebook.csv", drawn.codebook())
-    write_file("labels.csv", drawn.labels())
-    report = run_command("codebook.csv labels.csv --analysts --top 99 --threshold 0.3").stdout
-    for section in report.split_text("\n\n") {
-      (question, some(body)) = section.cut_text(", by analyst:\n") else continue
-      for row in body.lines().filter(line => line.contains(" pass)")) {
-        words = row.words().list()
-        [analyst, _, _, _, left, alpha, verdict, ..] = words else panic("a row has every column")
-        others = drawn.labels()
-          .lines()
-          .filter(line => not line.lower_ascii().contains(",{analyst.lower_ascii()},"))
-          .join("\n")
-        write_file("others.csv", others)
-        rerun = run_command("codebook.csv others.csv --threshold 0.3").stdout
-        summary = rerun.lines().first_where(line => line.starts_with("{question} "))
-          else panic("every question is in the summary")
-        cells = summary.words().list()
-        expect (cells[2], cells[3], cells[4] == "passed") == (left, alpha, verdict == "(would")
-      }
+  (book, rows) = (drawn.codebook(), drawn.labels())
+  report = run_files(book, rows, "--analysts --top 99 --threshold 0.3").stdout
+  for section in report.split_text("\n\n") {
+    (question, some(body)) = section.cut_text(", by analyst:\n") else continue
+    for row in body.lines().filter(line => line.contains(" pass)")) {
+      words = row.words().list()
+      [analyst, _, _, _, left, alpha, verdict, ..] = words else panic("a row has every column")
+      others = rows.lines()
+        .filter(line => not line.lower_ascii().contains(",{analyst.lower_ascii()},"))
+        .join("\n")
+      rerun = run_files(book, others, "--threshold 0.3").stdout
+      summary = rerun.lines().first_where(line => line.starts_with("{question} "))
+        else panic("every question is in the summary")
+      cells = summary.words().list()
+      expect (cells[2], cells[3], cells[4] == "passed") == (left, alpha, verdict == "(would")
     }
-  })
+  }
 }
 
 test "renaming analysts changes only the names in their sections" (seed: u64) with scenarios {
   drawn = Consultation(Drawn.busy(seed, most_readers: 3), :few)
-  with_tool(() => {
-    write_file("codebook.csv", drawn.codebook())
-    write_file("labels.csv", drawn.labels())
-    write_file("renamed.csv", with_reversed_names(drawn.labels()))
-    first = with_reversed_names(run_command("codebook.csv labels.csv --analysts").stdout)
-    second = run_command("codebook.csv renamed.csv --analysts").stdout
-    expect first.words().list() == second.words().list()
-  })
+  (book, rows) = (drawn.codebook(), drawn.labels())
+  first = with_reversed_names(run_files(book, rows, "--analysts").stdout)
+  second = run_files(book, with_reversed_names(rows), "--analysts").stdout
+  expect first.words().list() == second.words().list()
 }
 
 // Gives the model's analysts names that sort the other way. Their numbers are all below 20.
@@ -758,41 +712,31 @@ fn with_reversed_names(take text: Text) -> Text {
 }
 
 test "no name can put an escape code or a false line in a section by analyst" with scenarios {
-  with_tool(() => {
-    expect sections_with_suffix("\x1b[2J\nx") == sections_with_suffix("\u{fffd}[2J\u{fffd}x")
-    expect sections_with_suffix("~").count("~") == 7
-  })
-}
-
-// The suffix is in a heading, a row, two habits, a lone analyst and two teams.
-fn sections_with_suffix(suffix: Str) -> Text {
-  write_file("book.csv", "question,kind,categories\n\"q#\",unordered,\"a#;b\"".replace("#", suffix))
   rows = "1,\"Ann#\",\"a#\"\n1,Bo,b\n2,Cy,b\n2,\"Di#\",b\n3,\"Gus#\",b\n"
-  write_file("rows.csv", "submission,analyst,\"q#\"\n{rows}".replace("#", suffix))
-  report = run_command("book.csv rows.csv --analysts --top 2").stdout
-  report.split_text("\n\n").last() else panic("a report has sections")
+  options = "--analysts --top 2"
+  expect report_with_suffix(rows, "\x1b[2J\nx", options)
+    == report_with_suffix(rows, "\u{fffd}[2J\u{fffd}x", options)
+
+  // The suffix is in a heading, a row, two habits, a lone analyst and two teams.
+  expect report_with_suffix(rows, "~", options).split_text("\n\n").last()?.count("~") == 7
 }
 
 test "--same can't have an analyst compared with themselves, even through a third name"
     with scenarios {
-  with_tool(() => {
-    rows = "1,Ann,a 1,Bo,a 2,Ann,b 2,Bo,b 3,Cy,a"
-    expect run_rows(rows).exit_code == 0
-    for options in ["--same Ann=Bo", "--same Ann=Cy --same Bo=Cy --analysts"] {
-      expect run_rows(rows, options) == refusal(
-        "rows.csv, line 3: Bo already labelled 1, on line 2, as Ann, since --same joins those names"
-      )
-    }
-  })
+  rows = "1,Ann,a 1,Bo,a 2,Ann,b 2,Bo,b 3,Cy,a"
+  expect run_rows(rows).exit_code == 0
+  for options in ["--same Ann=Bo", "--same Ann=Cy --same Bo=Cy --analysts"] {
+    expect run_rows(rows, options) == refusal(
+      "labels.csv, line 3: Bo already labelled 1, on line 2, as Ann, since --same joins those names"
+    )
+  }
 }
 
 test "a --same that isn't two names with one = between them is refused" with scenarios {
   value = each("Finn=F. Walsh=Finn", "Finn= ", "=Finn", "Finn", "")
-  with_tool(() => {
-    result = run_rows("1,Finn,a", "--analysts --same '{value}'")
-    expect result.exit_code == 2 and result.stdout == ""
-    expect result.stderr.contains("--same must be two names with one = between them")
-  })
+  result = run_rows("1,Finn,a", "--analysts --same '{value}'")
+  expect result.exit_code == 2 and result.stdout == ""
+  expect result.stderr.contains("--same must be two names with one = between them")
 }
 
 test "a joined name that's on no row is shown as it was typed, wherever it's given" with scenarios {
@@ -802,21 +746,17 @@ test "a joined name that's on no row is shown as it was typed, wherever it's giv
     "--same 'F.  WELSH=f. welsh'",
     "--same Finn=Gus --same 'Ann=F.  WELSH' --same 'F.  WELSH=Finn'",
   )
-  with_tool(() => {
-    expect run_rows("1,Finn,a 1,Ann,a 2,Gus,", options)
-      == refusal("--same names \"F.  WELSH\", who is on no row of rows.csv")
-  })
+  expect run_rows("1,Finn,a 1,Ann,a 2,Gus,", options)
+    == refusal("--same names \"F.  WELSH\", who is on no row of labels.csv")
 }
 
 test "only the analysts' column can give a joined name a row" with scenarios {
   name = each("analyst", "S1", "a")
-  with_tool(() => {
-    expect run_rows("S1,Finn,a", "--same Finn={name}")
-      == refusal("--same names \"{name}\", who is on no row of rows.csv")
-  })
+  expect run_rows("S1,Finn,a", "--same Finn={name}")
+    == refusal("--same names \"{name}\", who is on no row of labels.csv")
 }
 
-const support_scale = "support,ordered,oppose; neutral; support"
+const support_scale = codebook_of("support,ordered,oppose; neutral; support")
 
 const two_finns = """
   submission,analyst,support
@@ -867,8 +807,8 @@ test "joined names have one row, which is worked out from all of their labels" w
       Bob             4         4         1     2  -0.500 (wouldn't pass)  higher 0, lower 1
 
     """
-  expected = CommandResult { exit_code: 1, stdout: "{two_finns_report}\n{section}" }
-  expect_by_analyst(support_scale, two_finns, expected, "--same 'Finn=F. Walsh'")
+  expect run_files(support_scale, two_finns, "--analysts --same 'Finn=F. Walsh'")
+    == CommandResult { exit_code: 1, stdout: "{two_finns_report}\n{section}" }
 }
 
 test "joining a name to itself changes nothing" with scenarios {
@@ -881,13 +821,13 @@ test "joining a name to itself changes nothing" with scenarios {
       Bob              4         4         1     2  -0.500 (wouldn't pass)  higher 0, lower 1
 
     """
-  expected = CommandResult { exit_code: 1, stdout: "{two_finns_report}\n{section}" }
-  expect_by_analyst(support_scale, two_finns, expected, "--same Finn=FINN")
+  expect run_files(support_scale, two_finns, "--analysts --same Finn=FINN")
+    == CommandResult { exit_code: 1, stdout: "{two_finns_report}\n{section}" }
 }
 
 test "a join can link two teams, check a lone label, or add up those never compared"
     with scenarios {
-  questions = "submitter,unordered,individual; business; NGO"
+  book = codebook_of("submitter,unordered,individual; business; NGO")
   rows = """
     submission,analyst,submitter
     S1,Ann Lee,individual
@@ -927,12 +867,12 @@ test "a join can link two teams, check a lone label, or add up those never compa
       Never compared: Gus (2 labels).
 
     """
-  options = "--same 'A. Lee=Ann Lee' --same Bob=Robert --same 'G. Hall=Gus'"
-  expect_by_analyst(questions, rows, CommandResult { exit_code: 1, stdout }, options)
+  options = "--analysts --same 'A. Lee=Ann Lee' --same Bob=Robert --same 'G. Hall=Gus'"
+  expect run_files(book, rows, options) == CommandResult { exit_code: 1, stdout }
 }
 
 test "joins link up, and the spelling comes from the first row under any name" with scenarios {
-  questions = "topics,multiple,rent; bonds; pets"
+  book = codebook_of("topics,multiple,rent; bonds; pets")
   rows = """
     submission,analyst,topics
     S1,Z. Ng,
@@ -967,20 +907,16 @@ test "joins link up, and the spelling comes from the first row under any name" w
       Bob             3         3         2     0  undefined (wouldn't pass)  adds pets (1), omits bonds (2)
 
     """
-  options = "--same 'zoe = ZOE  NG' --same 'z. ng=Zoe Ng'"
-  expect_by_analyst(questions, rows, CommandResult { exit_code: 1, stdout }, options)
+  options = "--analysts --same 'zoe = ZOE  NG' --same 'z. ng=Zoe Ng'"
+  expect run_files(book, rows, options) == CommandResult { exit_code: 1, stdout }
 }
 
 test "without --analysts, --same changes nothing in the report, and is still checked"
     with scenarios {
-  with_tool(() => {
-    write_file("codebook.csv", "question,kind,categories\n{support_scale}\n")
-    write_file("labels.csv", two_finns)
-    expect run_command("codebook.csv labels.csv --same 'F. Walsh=Finn'")
-      == CommandResult { exit_code: 1, stdout: two_finns_report }
-    expect run_command("codebook.csv labels.csv --same 'Finn=F. Welsh'")
-      == refusal("--same names \"F. Welsh\", who is on no row of labels.csv")
-  })
+  expect run_files(support_scale, two_finns, "--same 'F. Walsh=Finn'")
+    == CommandResult { exit_code: 1, stdout: two_finns_report }
+  expect run_files(support_scale, two_finns, "--same 'Finn=F. Welsh'")
+    == refusal("--same names \"F. Welsh\", who is on no row of labels.csv")
 }
 
 test "joins change no score, and a joined analyst's Labelled is the sum of their names'" (
@@ -988,18 +924,15 @@ test "joins change no score, and a joined analyst's Labelled is the sum of their
 ) with scenarios {
   var drawn = Consultation(Drawn.busy(seeds.0, most_readers: 3), :few)
   joins = drawn.vary_names(seeds.1)
-  with_tool(() => {
-    write_file("codebook.csv", drawn.codebook())
-    write_file("labels.csv", drawn.labels())
-    expect run_command("codebook.csv labels.csv {joins}") == run_command("codebook.csv labels.csv")
+  (book, rows) = (drawn.codebook(), drawn.labels())
+  expect run_files(book, rows, joins) == run_files(book, rows)
 
-    command = "codebook.csv labels.csv --analysts --top 99"
-    apart = labelled_in(run_command(command).stdout)
-    joined = labelled_in(run_command("{command} {joins}").stdout)
-    var sums = Map<Text, Int>()
-    for (analyst, count) in apart { sums.get_or_insert(analyst, 0) += count }
-    expect joined.sorted() == sums.map((analyst, count) => (analyst, count)).sorted()
-  })
+  options = "--analysts --top 99"
+  apart = labelled_in(run_files(book, rows, options).stdout)
+  joined = labelled_in(run_files(book, rows, "{options} {joins}").stdout)
+  var sums = Map<Text, Int>()
+  for (analyst, count) in apart { sums.get_or_insert(analyst, 0) += count }
+  expect joined.sorted() == sums.map((analyst, count) => (analyst, count)).sorted()
 }
 
 // Each count of labels in the sections by analyst, such as ("q0 a3", 2) for the name A3-1.
@@ -1016,13 +949,6 @@ fn labelled_in(report: Str) -> List<(Text, Int)> {
   }
 
   found
-}
-
-// Runs the command on these labels, and a codebook with these rows.
-fn run_files(questions: Str, rows: Str, options: Str = "") -> CommandResult {
-  write_file("codebook.csv", "question,kind,categories\n{questions}\n")
-  write_file("labels.csv", rows)
-  run_command("codebook.csv labels.csv {options}")
 }
 
 fn ditto_refusal(file: Str, line: Int, column: Int) -> CommandResult {
@@ -1043,9 +969,7 @@ test "ditto marks can't hide a row that's a comma short" with scenarios {
     S4,Cy,,"
 
     """
-  with_tool(() => {
-    expect run_files(support_scale, rows) == ditto_refusal("labels.csv", 6, 4)
-  })
+  expect run_files(support_scale, rows) == ditto_refusal("labels.csv", 6, 4)
 }
 
 test "ditto marks can't give one analyst another's label" with scenarios {
@@ -1058,31 +982,19 @@ test "ditto marks can't give one analyst another's label" with scenarios {
     S3,Cy,",support
 
     """
-  with_tool(() => {
-    expect run_files(support_scale, rows) == ditto_refusal("labels.csv", 5, 3)
-  })
+  expect run_files(support_scale, rows) == ditto_refusal("labels.csv", 5, 3)
 }
 
 test "ditto marks can't hide a question whose kind is mistyped" with scenarios {
-  with_tool(() => {
-    write_file(
-      "codebook.csv",
-      "question,kind,categories,note\na,unordered,x;y,\"\nb,nominal,x;y,\"\n",
-    )
-    write_file(
-      "labels.csv",
-      "submission,analyst,a,b\nS1,Ann,x,x\nS1,Ben,x,y\nS2,Ann,y,x\nS2,Ben,y,y\n",
-    )
-    expect run_command("codebook.csv labels.csv") == ditto_refusal("codebook.csv", 2, 4)
-  })
+  book = "question,kind,categories,note\na,unordered,x;y,\"\nb,nominal,x;y,\"\n"
+  rows = "submission,analyst,a,b\nS1,Ann,x,x\nS1,Ben,x,y\nS2,Ann,y,x\nS2,Ben,y,y\n"
+  expect run_files(book, rows) == ditto_refusal("codebook.csv", 2, 4)
 }
 
 test "a ditto mark that a spreadsheet saved isn't taken as an id" with scenarios {
   rows = "S1,Ann,oppose\n\"\"\"\",Ben,support\nS2,Ann,oppose\nS2,Ben,oppose\nS3,Ann,support\nS3,Ben,support\n"
-  with_tool(() => {
-    expect run_files(support_scale, "submission,analyst,support\n{rows}")
-      == refusal("labels.csv, line 3: the submission is \", which has no letter or digit")
-  })
+  expect run_files(support_scale, "submission,analyst,support\n{rows}")
+    == refusal("labels.csv, line 3: the submission is \", which has no letter or digit")
 }
 
 test "signs can be categories, and notes can have commas, line breaks and a saved ditto mark"
@@ -1112,18 +1024,15 @@ test "signs can be categories, and notes can have commas, line breaks and a save
     There are no disagreements to discuss.
 
     """
-  with_tool(() => {
-    expect run_files("tone,ordered,-; 0; +", rows) == CommandResult { exit_code: 0, stdout }
-  })
+  expect run_files(codebook_of("tone,ordered,-; 0; +"), rows)
+    == CommandResult { exit_code: 0, stdout }
 }
 
 test "a curly apostrophe doesn't make a second analyst" with scenarios {
   rows =
     "S1,O'Brien,oppose\nS1,O\u{2019}Brien,oppose\nS2,O'Brien,support\nS2,O\u{2019}Brien,support\n"
-  with_tool(() => {
-    expect run_files(support_scale, "submission,analyst,support\n{rows}")
-      == refusal("labels.csv, line 3: O\u{2019}Brien already labelled S1, on line 2")
-  })
+  expect run_files(support_scale, "submission,analyst,support\n{rows}")
+    == refusal("labels.csv, line 3: O\u{2019}Brien already labelled S1, on line 2")
 }
 
 test "ids, analysts, categories and --same match in any style, and are shown as typed"
@@ -1160,13 +1069,9 @@ test "ids, analysts, categories and --same match in any style, and are shown as 
       Ben             4         3         1     0  undefined (wouldn't pass)  don't know instead of yes (1)
 
     """
-  expected = CommandResult { exit_code: 1, stdout }
-  expect_by_analyst(
-    "support,unordered,yes; don't know",
-    rows,
-    expected,
-    "--same O\u{2018}Brien=Pat",
-  )
+  book = codebook_of("support,unordered,yes; don't know")
+  expect run_files(book, rows, "--analysts --same O\u{2018}Brien=Pat")
+    == CommandResult { exit_code: 1, stdout }
 }
 
 const apostrophes: List<Text> = ["'", "\u{2018}", "\u{2019}"]
@@ -1198,10 +1103,9 @@ fn punctuated(text: Str, seed: u64?) -> Text {
 }
 
 fn run_punctuated(drawn: Consultation, joins: Str, seed: u64?) -> CommandResult {
-  write_file("codebook.csv", punctuated(drawn.codebook(), seed))
-  write_file("labels.csv", punctuated(drawn.labels(), seed))
+  (book, rows) = (punctuated(drawn.codebook(), seed), punctuated(drawn.labels(), seed))
   options = punctuated(joins, seed).words().map(word => "\"{word}\"").join(" ")
-  run_command("codebook.csv labels.csv --analysts --threshold 0.3 {options}")
+  run_files(book, rows, "--analysts --threshold 0.3 {options}")
 }
 
 test "the style of an apostrophe or a hyphen changes only spellings, in any kind of name" (
@@ -1209,13 +1113,11 @@ test "the style of an apostrophe or a hyphen changes only spellings, in any kind
 ) with scenarios {
   var drawn = Consultation(Drawn.busy(seeds.0, most_readers: 3), :few)
   joins = drawn.vary_names(seeds.1)
-  with_tool(() => {
-    plain = run_punctuated(drawn, joins, none)
-    var styled = run_punctuated(drawn, joins, seeds.2)
-    for style in apostrophes { styled.stdout = styled.stdout.replace(style, "'") }
-    for style in hyphens { styled.stdout = styled.stdout.replace(style, "-") }
-    expect plain.exit_code <= 1 and styled == plain
-  })
+  plain = run_punctuated(drawn, joins, none)
+  var styled = run_punctuated(drawn, joins, seeds.2)
+  for style in apostrophes { styled.stdout = styled.stdout.replace(style, "'") }
+  for style in hyphens { styled.stdout = styled.stdout.replace(style, "-") }
+  expect plain.exit_code <= 1 and styled == plain
 }
 
 test "a stray quote's own line is named, when it runs on to a good row's quote" with scenarios {
@@ -1228,9 +1130,7 @@ test "a stray quote's own line is named, when it runs on to a good row's quote" 
     S3,Ann,oppose,"late, and unsigned"
 
     """
-  with_tool(() => {
-    expect run_files(support_scale, rows) == refusal(
-      "labels.csv, line 6: there's text after a cell's closing quote, and that cell opened on line 3"
-    )
-  })
+  expect run_files(support_scale, rows) == refusal(
+    "labels.csv, line 6: there's text after a cell's closing quote, and that cell opened on line 3"
+  )
 }
