@@ -1,3 +1,4 @@
+import ./quotes { hidden_row_message }
 import ./sheet { Problem }
 
 fn read_rows(rows: Str) -> List<Question> { read("question,kind,categories\n{rows}") }
@@ -31,10 +32,8 @@ test "a mistake in the codebook is refused, with its line" {
 test "a question that's hidden inside quotes is refused, whatever its kind" {
   name = each(Kind.all).name
   kind = each("{name}", " {name.upper_ascii()} ", "\u{200b}{name}")
-  (note, advice) = each(("", ": ditto marks have to be written out"), ("new", ""))
+  note = each("", "new")
   file = "question,kind,categories,notes\np,ordered,a,\"{note}\nq,{kind},a; b,\"\n"
-  expect read(file) fails Problem {
-    line: 2,
-    message: "the quote that opens column 4 runs on into another row{advice}",
-  }
+  message = hidden_row_message(4, is_ditto: note == "")
+  expect read(file) fails Problem { line: 2, message }
 }

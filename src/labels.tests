@@ -1,4 +1,5 @@
 import random
+import ./quotes { hidden_row_message }
 import ./sheet { Problem }
 
 fn read_file(text: Str, joins: [Join] = []) -> Labels {
@@ -169,11 +170,6 @@ table Prose | text: Str {
   gap       | ""
 }
 
-fn runs_on(column: Int, is_ditto: Bool) -> Text {
-  advice = if is_ditto { ": ditto marks have to be written out" } else { "" }
-  "the quote that opens column {column + 1} runs on into another row{advice}"
-}
-
 test "a note over several lines changes nothing, unless it looks like ditto marks" (
   lines: List<Prose>,
 ) {
@@ -183,7 +179,10 @@ test "a note over several lines changes nothing, unless it looks like ditto mark
     + with_note(["S1", "Ann", "yes", "a"], at, note)
     + with_note(["S1", "Bo", "no", ""], at, note)
   if lines is [:gap, .., :greeting] {
-    expect read_file(file) fails Problem { line: 2, message: runs_on(at, is_ditto: true) }
+    expect read_file(file) fails Problem {
+      line: 2,
+      message: hidden_row_message(at + 1, is_ditto: true),
+    }
   } else {
     expect read_file(file).submissions == read_rows("S1,Ann,yes,a\nS1,Bo,no,").submissions
   }
@@ -192,7 +191,7 @@ test "a note over several lines changes nothing, unless it looks like ditto mark
 test "a hidden row is refused even if it's its analyst's only one, or the quote opens in the header" {
   (heading, note, line) = each(("notes", "\"", 2), ("notes", "\"late", 2), ("\"notes", "", 1))
   file = "submission,analyst,support,topics,{heading}\nS1,Ann,no,,{note}\nS1,Bo,,b,\"\n"
-  message = runs_on(4, is_ditto: note == "\"")
+  message = hidden_row_message(5, is_ditto: note == "\"")
   expect read_file(file) fails Problem { line, message }
 }
 
@@ -265,7 +264,7 @@ test "a row that's hidden inside quotes is refused if it has a label" (
     + with_note(["", "last", "", "Ann", ""], at, "\"Yours\nsincerely\"")
   expect read(file.replace("\n", each("\n", "\r\n")), codebook.read(three_kinds)) fails Problem {
     line: 4,
-    message: runs_on(at, is_ditto),
+    message: hidden_row_message(at + 1, is_ditto),
   }
 }
 
@@ -278,7 +277,7 @@ test "a hidden row with no label is refused if its analyst has another row, howe
     + with_note(["S2", "Bo", "", ""], at, "\"{note}")
     + with_note(["S2", disguised("_ANN_lee", seed), "", ""], at, "")
     + with_note(["S2", "Cy", "", ""], at, "\"")
-  message = runs_on(at, is_ditto: note == "")
+  message = hidden_row_message(at + 1, is_ditto: note == "")
   expect read_file(file) fails Problem { line: 3, message }
 }
 

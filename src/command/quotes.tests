@@ -1,20 +1,19 @@
 // Ditto marks and other stray quotes, and the real notes that mustn't be taken for them.
 import server/scenarios { CommandResult }
 import ../main { codebook_of, example_labels, one_question, refusal, run_files, support_scale }
+import ../quotes { hidden_row_message }
 
-fn ditto_refusal(file: Str, line: Int, column: Int) -> CommandResult {
-  refusal(
-    "{file}, line {line}: the quote that opens column {column} runs on into another row: ditto marks have to be written out"
-  )
+fn hidden_row_refusal(file: Str, line: Int, column: Int, is_ditto: Bool = true) -> CommandResult {
+  refusal("{file}, line {line}: {hidden_row_message(column, is_ditto)}")
 }
 
 test "two ditto marks can't hide a disagreement, or a question" with scenarios {
   rows = "1,Ann,a, 1,Bo,a, 2,Ann,b, 2,Bo,b,late 3,Ann,a,\" 3,Bo,b,\""
   expect run_files(one_question, "submission,analyst,q,notes\n{rows.replace(" ", "\n")}")
-    == ditto_refusal("labels.csv", 6, 4)
+    == hidden_row_refusal("labels.csv", line: 6, column: 4)
 
   book = "question,kind,categories,notes\np,ordered,a,\"\nq,ordered,a,\"\n"
-  expect run_files(book, example_labels) == ditto_refusal("codebook.csv", 2, 4)
+  expect run_files(book, example_labels) == hidden_row_refusal("codebook.csv", line: 2, column: 4)
 }
 
 test "ditto marks can't hide a row that's a comma short" with scenarios {
@@ -29,7 +28,7 @@ test "ditto marks can't hide a row that's a comma short" with scenarios {
     S4,Cy,,"
 
     """
-  expect run_files(support_scale, rows) == ditto_refusal("labels.csv", 6, 4)
+  expect run_files(support_scale, rows) == hidden_row_refusal("labels.csv", line: 6, column: 4)
 }
 
 test "ditto marks can't give one analyst another's label" with scenarios {
@@ -42,13 +41,13 @@ test "ditto marks can't give one analyst another's label" with scenarios {
     S3,Cy,",support
 
     """
-  expect run_files(support_scale, rows) == ditto_refusal("labels.csv", 5, 3)
+  expect run_files(support_scale, rows) == hidden_row_refusal("labels.csv", line: 5, column: 3)
 }
 
 test "ditto marks can't hide a question whose kind is mistyped" with scenarios {
   book = "question,kind,categories,note\na,unordered,x;y,\"\nb,nominal,x;y,\"\n"
   rows = "submission,analyst,a,b\nS1,Ann,x,x\nS1,Ben,x,y\nS2,Ann,y,x\nS2,Ben,y,y\n"
-  expect run_files(book, rows) == ditto_refusal("codebook.csv", 2, 4)
+  expect run_files(book, rows) == hidden_row_refusal("codebook.csv", line: 2, column: 4)
 }
 
 test "a hidden row is refused when its only label is a set of topics" with scenarios {
@@ -63,9 +62,9 @@ test "a hidden row is refused when its only label is a set of topics" with scena
     S3,Cy,rent; bonds,"
 
     """
-  expect run_files(book, rows) == ditto_refusal("labels.csv", 6, 4)
+  expect run_files(book, rows) == hidden_row_refusal("labels.csv", line: 6, column: 4)
   expect run_files(book, rows.replace("\"\nS3", "\"late\nS3"))
-    == refusal("labels.csv, line 6: the quote that opens column 4 runs on into another row")
+    == hidden_row_refusal("labels.csv", line: 6, column: 4, is_ditto: false)
 }
 
 test "a stray quote's own line is named, when it runs on to a good row's quote" with scenarios {
