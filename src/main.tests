@@ -39,6 +39,42 @@ test "the example's report" with scenarios {
     == CommandResult { exit_code: 1, stdout: example_report.utf8_lossy() }
 }
 
+test "files are read as a spreadsheet saves them, with their columns in any order" with scenarios {
+  book = "\u{feff}Kind,Categories,Question\r\nUnordered,for; against,stance\r\n"
+  rows = """
+    Stance,Notes,Analyst,,Submission,
+    FOR,late,Ann,x,S1,
+    ,,,,,
+    against,,Ben,,S1,
+    against,,Ann,,S2,
+    for ,,Ben,,s2,
+    for,,Ann,,S3,
+    for,,Ben,,S3,
+
+    """
+  stdout = """
+    3 submissions, with 3 read more than once.
+    Not in the codebook, so not scored: Notes, column 4.
+
+    Question  Measure  Compared   Alpha  Result
+    stance    nominal         3  -0.250  weak
+    0 of 1 question passed, with an alpha of at least 0.800.
+
+    stance: alpha is exactly -1/4.
+      Confused pair   Cost  Alpha if merged            Seen in
+      for / against  1.250  undefined (wouldn't pass)  S1, S2
+
+    Submissions to discuss together, costliest first:
+      S1 (cost 0.625)
+        stance: Ann [for], Ben [against]
+      S2 (cost 0.625)
+        stance: Ann [against], Ben [for]
+
+    """
+  expect run_files(book, "\u{feff}{rows.replace("\n", "\r\n")}")
+    == CommandResult { exit_code: 1, stdout }
+}
+
 test "a file that can't be used is named, and nothing is scored" with scenarios {
   latin = concat(["submission,analyst,q\n1,Zo", [0xeb], ",a"])
   files: List<(Str, [u8])> = [

@@ -67,6 +67,31 @@ test "a hidden row is refused when its only label is a set of topics" with scena
     == hidden_row_refusal("labels.csv", line: 6, column: 4, is_ditto: false)
 }
 
+test "the refusal of ditto marks has the line where their cell opens" with scenarios {
+  book = codebook_of("stance,unordered,for; against")
+  rows = """
+    submission,analyst,stance,summary,note
+    S1,Ann,for,"Arrived late.
+    Unsigned","
+    S1,Ben,against,,"
+
+    """
+  expect run_files(book, rows) == hidden_row_refusal("labels.csv", line: 3, column: 5)
+}
+
+test "the refusal of another hidden row has the line where the cell's row starts" with scenarios {
+  book = codebook_of("stance,unordered,for; against")
+  rows = """
+    submission,analyst,stance,summary,note
+    S1,Ann,for,"Arrived late.
+    Unsigned","unsure
+    S1,Ben,against,,checked"
+
+    """
+  expect run_files(book, rows)
+    == hidden_row_refusal("labels.csv", line: 2, column: 5, is_ditto: false)
+}
+
 test "a stray quote's own line is named, when it runs on to a good row's quote" with scenarios {
   rows = """
     submission,analyst,support,note
@@ -117,4 +142,32 @@ test "signs can be categories, and notes can have commas, line breaks and a save
     """
   expect run_files(codebook_of("tone,ordered,-; 0; +"), rows)
     == CommandResult { exit_code: 0, stdout }
+}
+
+test "a quote that's alone on its line opens a note" with scenarios {
+  book = codebook_of("stance,unordered,for; against")
+  rows = """
+    note,submission,analyst,stance
+    "
+    Arrived late
+    ",S1,Ann,for
+    ,S1,Ben,for
+    ,S2,Ann,against
+    ,S2,Ben,against
+
+    """
+  stdout = """
+    2 submissions, with 2 read more than once.
+    Not in the codebook, so not scored: note.
+
+    Question  Measure  Compared  Alpha  Result
+    stance    nominal         2  1.000  passed
+    1 of 1 question passed, with an alpha of at least 0.800.
+
+    stance: alpha is exactly 1.
+
+    There are no disagreements to discuss.
+
+    """
+  expect run_files(book, rows) == CommandResult { exit_code: 0, stdout }
 }

@@ -1,5 +1,5 @@
-// Scores, the verdicts and exit codes that follow from them, and the lists that --top cuts short.
-import server/scenarios
+// Scores, and the verdicts and exit codes that follow from them.
+import server/scenarios { CommandResult }
 import ../main { codebook_of, example_codebook, example_labels, run_files, run_rows }
 
 test "the exit code says whether the threshold was reached" with scenarios {
@@ -59,17 +59,49 @@ test "one category, or no labels at all, is undefined and isn't passed" with sce
   }
 }
 
-test "a merge that leaves one category isn't offered as a way to pass" with scenarios {
-  result = run_rows("1,Ann,a 1,Bo,b 2,Ann,a 2,Bo,a")
-  expect result.stdout.contains("a / b          1.000  undefined (wouldn't pass)  1\n")
-}
+test "an alpha that's exactly the threshold passes" with scenarios {
+  book = codebook_of("stance,unordered,for; against")
+  rows = """
+    submission,analyst,stance
+    S1,Ann,for
+    S1,Ben,for
+    S2,Ann,for
+    S2,Ben,for
+    S3,Ann,for
+    S3,Ben,for
+    S4,Ann,for
+    S4,Ben,for
+    S5,Ann,for
+    S5,Ben,for
+    S6,Ann,for
+    S6,Ben,for
+    S7,Ann,for
+    S7,Ben,for
+    S8,Ann,against
+    S8,Ben,against
+    S9,Ann,against
+    S9,Ben,against
+    S10,Ann,against
+    S10,Ben,against
+    S11,Ann,for
+    S11,Ben,against
 
-test "long lists are cut short, and say so" with scenarios {
-  var rows = "lone,Ann,a 0,Ann,a 0,Bo,b"
-  for id in 1..=6 { rows += " {id},Ann,b {id},Bo,c" }
-  report = run_rows(rows, "--top 1").stdout
-  expect report.contains("b / c") and not report.contains("a / b")
-  expect report.contains("1, 2, 3, 4 and 2 more\n  ... and 1 more, which a higher --top shows.\n")
-  expect report.ends_with("[b]\n  ... and 6 more, which a higher --top shows.\n")
-  expect run_rows(rows, "--top 0").exit_code == 2
+    """
+  stdout = """
+    11 submissions, with 11 read more than once.
+
+    Question  Measure  Compared  Alpha  Result
+    stance    nominal        11  0.800  passed
+    1 of 1 question passed, with an alpha of at least 0.800.
+
+    stance: alpha is exactly 4/5.
+      Confused pair   Cost  Alpha if merged            Seen in
+      for / against  0.200  undefined (wouldn't pass)  S11
+
+    Submissions to discuss together, costliest first:
+      S11 (cost 0.200)
+        stance: Ann [for], Ben [against]
+
+    """
+  expect run_files(book, rows) == CommandResult { exit_code: 0, stdout }
 }
