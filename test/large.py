@@ -5,18 +5,13 @@ It then renames the analysts, shuffles the rows and adds blanks, and expects the
 With --analysts, it expects the first analyst's figures to be what deleting their rows gives.
 Last, it expects a refusal if the first and last rows write a very long number in two ways.
 """
-import os
 import random
-import subprocess
+
+import program
 
 rng = random.Random(1)
 GROUPS, STEPS, TOPICS = ([f"c{i}" for i in range(count)] for count in (12, 7, 40))
-
-with open("codebook.csv", "w") as codebook:
-    print("question,kind,categories", file=codebook)
-    print("group,unordered," + ";".join(GROUPS), file=codebook)
-    print("support,ordered," + ";".join(STEPS), file=codebook)
-    print("topics,multiple," + ";".join(TOPICS), file=codebook)
+QUESTIONS = {"group": ("unordered", GROUPS), "support": ("ordered", STEPS), "topics": ("multiple", TOPICS)}
 
 
 def usually(category, others):
@@ -24,11 +19,7 @@ def usually(category, others):
 
 
 def run_on(rows, *options):
-    with open("labels.csv", "w") as labels:
-        print("submission,analyst,group,support,topics", file=labels)
-        labels.writelines(",".join(map(str, row)) + "\n" for row in rows)
-    command = [os.environ["PROGRAM"], "codebook.csv", "labels.csv", *options]
-    return subprocess.run(command, capture_output=True, text=True, timeout=120)
+    return program.run(QUESTIONS, rows, *options, timeout=120)
 
 
 def exact_scores(rows):
@@ -41,7 +32,7 @@ rows = []
 for submission in range(20_000):
     group, step, topics = rng.choice(GROUPS), rng.choice(STEPS), rng.sample(TOPICS, rng.randint(1, 6))
     for analyst in rng.sample(range(20), rng.choices([1, 2, 3], [6, 3, 1])[0]):
-        given = ";".join(usually(topic, TOPICS) for topic in topics)
+        given = [usually(topic, TOPICS) for topic in topics]
         rows.append((submission, analyst, usually(group, GROUPS), usually(step, STEPS), given))
 
 scores = exact_scores(rows)

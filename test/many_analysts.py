@@ -4,22 +4,15 @@
 Each run takes a second or so, unless something visits every pair of analysts, or scores the
 question again for those that --top leaves out.
 """
-import os
-import subprocess
+import program
 
 ANALYSTS = range(20_000)
 
 
 def section(kind, rows, *options):
-    with open("codebook.csv", "w") as codebook:
-        print(f"question,kind,categories\nq,{kind},a;b", file=codebook)
-    with open("labels.csv", "w") as labels:
-        print("submission,analyst,q", file=labels)
-        labels.writelines(f"{submission},A{analyst},{label}\n" for submission, analyst, label in rows)
-    command = [os.environ["PROGRAM"], "codebook.csv", "labels.csv", "--analysts", "--top", "1", *options]
-    run = subprocess.run(command, capture_output=True, text=True, timeout=60)
-    assert run.returncode in (0, 1), run.stderr
-    return [" ".join(line.split()) for line in run.stdout.split("q, by analyst:\n")[1].splitlines()[1:]]
+    named = [(submission, f"A{analyst}", label) for submission, analyst, label in rows]
+    text = program.report({"q": (kind, ["a", "b"])}, named, "--analysts", "--top", "1", *options, timeout=60)
+    return [" ".join(line.split()) for line in text.split("q, by analyst:\n")[1].splitlines()[1:]]
 
 
 MORE = "... and 19,999 more, which a higher --top shows."

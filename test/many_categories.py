@@ -3,8 +3,7 @@
 
 Each takes a second or so, unless something visits every pair of categories.
 """
-import os
-import subprocess
+import program
 
 CATEGORIES = range(10_000)
 
@@ -13,16 +12,7 @@ CATEGORIES = range(10_000)
 # With no order, every pair of labels is equally far apart, and alpha is 0.
 SCORES = {"unordered": "0", "multiple": "0", "ordered": "50004997/50005000"}
 
-with open("labels.csv", "w") as labels:
-    print("submission,analyst,q", file=labels)
-    for category in CATEGORIES:
-        print(category // 2, category % 2, category, sep=",", file=labels)
-
+rows = [(category // 2, category % 2, category) for category in CATEGORIES]
 for kind, score in SCORES.items():
-    with open("codebook.csv", "w") as codebook:
-        print("question,kind,categories", file=codebook)
-        print("q", kind, ";".join(map(str, CATEGORIES)), sep=",", file=codebook)
-
-    command = [os.environ["PROGRAM"], "codebook.csv", "labels.csv"]
-    run = subprocess.run(command, capture_output=True, text=True, timeout=60)
-    assert f"q: alpha is exactly {score}.\n" in run.stdout, (kind, run)
+    text = program.report({"q": (kind, CATEGORIES)}, rows, timeout=60)
+    assert f"q: alpha is exactly {score}.\n" in text, (kind, text)

@@ -5,16 +5,17 @@ It has what the generated tests are too small for: 20,000 submissions, a scale f
 of up to 12 topics, submissions that up to 60 analysts read, and fractions of more than 64 bits.
 It shares no code with src/alpha.py.
 """
-import os
 import random
 import re
-import subprocess
 from collections import Counter
 from fractions import Fraction
 from itertools import permutations
 
+import program
+
 rng = random.Random(2)
 GROUPS, STEPS, TOPICS = range(30), range(101), range(70)
+QUESTIONS = {"group": ("unordered", GROUPS), "support": ("ordered", STEPS), "topics": ("multiple", TOPICS)}
 
 
 def alpha(units, distance):
@@ -48,32 +49,24 @@ def usually(category, others):
     return category if rng.random() < 0.9 else rng.choice(others)
 
 
-with open("codebook.csv", "w") as codebook:
-    print("question,kind,categories", file=codebook)
-    for row, categories in ("group,unordered", GROUPS), ("support,ordered", STEPS), ("topics,multiple", TOPICS):
-        print(row, ";".join(map(str, categories)), sep=",", file=codebook)
-
-groups, steps, topic_sets = [], [], []
-with open("labels.csv", "w") as labels:
-    print("submission,analyst,group,support,topics", file=labels)
-    for submission in range(20_000):
-        group, step, topics = rng.choice(GROUPS), rng.choice(STEPS), rng.sample(TOPICS, rng.randint(1, 12))
-        for units in groups, steps, topic_sets:
-            units.append([])
-        for analyst in range(submission + 1 if submission < 60 else rng.randint(1, 3)):
-            groups[-1].append(usually(group, GROUPS))
-            steps[-1].append(usually(step, STEPS))
-            # The reference visits every pair of sets, so most readings leave the topics blank.
-            given = frozenset(usually(topic, TOPICS) for topic in topics if submission % 50 == 10)
-            if given:
-                topic_sets[-1].append(given)
-            print(submission, analyst, groups[-1][-1], steps[-1][-1], ";".join(map(str, given)), sep=",", file=labels)
+rows, groups, steps, topic_sets = [], [], [], []
+for submission in range(20_000):
+    group, step, topics = rng.choice(GROUPS), rng.choice(STEPS), rng.sample(TOPICS, rng.randint(1, 12))
+    for units in groups, steps, topic_sets:
+        units.append([])
+    for analyst in range(submission + 1 if submission < 60 else rng.randint(1, 3)):
+        groups[-1].append(usually(group, GROUPS))
+        steps[-1].append(usually(step, STEPS))
+        # The reference visits every pair of sets, so most readings leave the topics blank.
+        given = frozenset(usually(topic, TOPICS) for topic in topics if submission % 50 == 10)
+        if given:
+            topic_sets[-1].append(given)
+        rows.append((submission, analyst, groups[-1][-1], steps[-1][-1], list(given)))
 
 expected = {"group": alpha(groups, nominal), "support": alpha(steps, ordinal), "topics": alpha(topic_sets, masi)}
 assert expected["support"].denominator > 2**64
 
-command = [os.environ["PROGRAM"], "codebook.csv", "labels.csv"]
-run = subprocess.run(command, capture_output=True, text=True, timeout=120)
+run = program.run(QUESTIONS, rows, timeout=120)
 assert run.returncode == (0 if min(expected.values()) >= Fraction(4, 5) else 1), run.stderr
 printed = dict(re.findall(r"^(\w+): alpha is exactly (.*)\.$", run.stdout, re.MULTILINE))
 assert printed == {name: str(score) for name, score in expected.items()}, (printed, expected)
