@@ -4,21 +4,48 @@ Alpha is 1 - observed / expected. Both add up the distances between pairs of lab
 disagreement within each unit, and the expected one among all labels, as if they were shuffled.
 """
 
+from abc import ABC, abstractmethod
 from collections import Counter, defaultdict
+from collections.abc import Callable, Collection
 from fractions import Fraction
 from functools import cache, cached_property
 from itertools import combinations, combinations_with_replacement, pairwise
+from typing import NamedTuple
 
 from stet import Confusion, Dispute, Measure, Ratio
 
 BLOCK = 128  # How many labels are compared with a SetGroup at once. More would only take more memory.
 
 
-class Nominal:
-    """Any two different labels are equally far apart."""
+class Metric(ABC):
+    """A measure of how far apart one question's labels are. A label is a sorted tuple of categories."""
 
     def __init__(self, counts):
-        self.counts = counts
+        self.counts = counts  # How often each label was given.
+
+    @abstractmethod
+    def distance(self, a, b):
+        """Returns the distance between two different labels."""
+
+    @abstractmethod
+    def total_distance(self):
+        """Adds that up over all pairs of the labels that were given."""
+
+    @abstractmethod
+    def after(self, changes):
+        """Returns the Relabelled for a dict from labels to their replacements, and changes nothing."""
+
+
+class Relabelled(NamedTuple):
+    """What a metric becomes when some labels are replaced."""
+
+    distance: Callable  # Between two different labels, as they are afterwards.
+    total_distance: int | Fraction
+    moved: Collection  # Some of the old labels. Any two others are as far apart as they were.
+
+
+class Nominal(Metric):
+    """Any two different labels are equally far apart."""
 
     def distance(self, a, b):
         return 1
@@ -28,14 +55,14 @@ class Nominal:
 
     def after(self, changes):
         changed = Nominal(recounted(self.counts, changes))
-        return changed.distance, changed.total_distance(), changes.keys()
+        return Relabelled(changed.distance, changed.total_distance(), moved=changes.keys())
 
 
-class Ordinal:
+class Ordinal(Metric):
     """Labels are as far apart as the square of the gap between their average ranks."""
 
     def __init__(self, counts):
-        self.counts = counts
+        super().__init__(counts)
         self.ranks = {}  # Doubled, to keep them whole. Alpha is the same on any scale.
         below = 0
         for label in sorted(counts):
@@ -54,16 +81,16 @@ class Ordinal:
     def after(self, changes):
         changed = Ordinal(recounted(self.counts, changes))
         reranked = {label for label, rank in self.ranks.items() if changed.ranks.get(label) != rank}
-        return changed.distance, changed.total_distance(), reranked | changes.keys()
+        return Relabelled(changed.distance, changed.total_distance(), moved=reranked | changes.keys())
 
 
-class Masi:
+class Masi(Metric):
     """Labels are sets, and are closer the more they overlap."""
 
     def __init__(self, counts):
+        super().__init__(counts)
         # Nearly every set may be different, which makes too many pairs to visit. But a distance
         # depends only on three sizes, so it's enough to count the pairs that have each.
-        self.counts = counts
         self.sets = Sets(counts)
         self.pairs = self.sets.count_pairs(self.sets)
 
@@ -97,7 +124,7 @@ class Masi:
                 shift(counted, -ends, 0, b.growth, 0)
                 shift(counted, ends, a.growth, b.growth, gain)
 
-        return self.distance, total_masi_distance(pairs), changes.keys()
+        return Relabelled(self.distance, total_masi_distance(pairs), moved=changes.keys())
 
     def batches(self, changes):
         """Groups the labels that change, or have a category that moves. Small batches come first."""
@@ -208,10 +235,6 @@ def masi_distance(a_size, b_size, shared):
     return 1 - jaccard * monotonicity
 
 
-# Each is made from a count of every label. `distance` is between two different labels, and
-# `total_distance` adds that up over all pairs of the labels that were counted. `after` takes a dict
-# of labels to replace. It returns the new `distance`, the new total, and the labels that moved: any
-# two others are as far apart as they were.
 METRICS = {Measure.nominal: Nominal, Measure.ordinal: Ordinal, Measure.masi: Masi}
 
 
@@ -224,7 +247,7 @@ class Question:
             self.positions[tuple(sorted(map(tuple, unit)))].append(position)
         counts = Counter(tuple(label) for unit in units for label in unit)
         self.metric = METRICS[measure](counts)
-        self.expected = Fraction(self.metric.total_distance(), counts.total() - 1) if counts else 0
+        self.expected = expected_disagreement(self.metric.total_distance(), counts.total())
 
     def observed(self):
         return sum(len(at) * self.observed_in(unit) for unit, at in self.positions.items())
@@ -262,10 +285,12 @@ class Scorer:
 
     def score_with(self, changes):
         changes = {tuple(old): tuple(new) for old, new in changes}
-        distance, total_distance, moved = self.metric.after(changes)
-        if total_distance == 0:
-            return None
+        relabelled = self.metric.after(changes)
+        expected = expected_disagreement(relabelled.total_distance, self.metric.counts.total())
+        return alpha(self.observed_with(changes, relabelled), expected)
 
+    def observed_with(self, changes, relabelled):
+        distance, moved = relabelled.distance, relabelled.moved
         observed = self.observed
         for a in moved:
             new_a = changes.get(a, a)
@@ -277,7 +302,16 @@ class Scorer:
                 after = 0 if new_a == new_b else distance(new_a, new_b)
                 if before != after:
                     observed += weight * (after - before)
-        return to_ratio(1 - observed / Fraction(total_distance, self.metric.counts.total() - 1))
+        return observed
+
+
+def expected_disagreement(total_distance, label_count):
+    return Fraction(total_distance, label_count - 1) if label_count else 0
+
+
+def alpha(observed, expected):
+    """Returns None if chance would never disagree, which is when no two labels differ."""
+    return to_ratio(1 - observed / expected) if expected else None
 
 
 def recounted(counts, changes):
@@ -318,9 +352,7 @@ def to_ratio(fraction):
 
 def score(measure, units):
     question = Question(measure, units)
-    if question.expected == 0:
-        return None
-    return to_ratio(1 - question.observed() / question.expected)
+    return alpha(question.observed(), question.expected)
 
 
 def confusions(measure, units):
