@@ -14,7 +14,7 @@ from typing import NamedTuple
 
 from stet import Confusion, Dispute, Measure, Ratio
 
-BLOCK = 128  # How many labels are compared with a SetGroup at once. More would only take more memory.
+BLOCK = 128  # How many labels are compared with a BitTable at once. More would only take more memory.
 
 
 class Metric(ABC):
@@ -85,46 +85,52 @@ class Ordinal(Metric):
 
 
 class Masi(Metric):
-    """Labels are sets, and are closer the more they overlap."""
+    """Labels are sets, and are closer the more they overlap.
+
+    Nearly every set may be different, which makes too many pairs to visit. But a distance depends
+    only on a pair's shape, which is (a's size, b's size, how many categories they share). So it's
+    enough to count the pairs of each shape. Three classes below help with that:
+
+    - A LabelPool holds any labels, and counts the shapes of their pairs with another pool's.
+    - A BitTable is the part of a pool that has one size, packed so that the counting is quick.
+    - A Batch is only for `after`. It's a pool of labels that the replacements all change alike.
+    """
 
     def __init__(self, counts):
         super().__init__(counts)
-        # Nearly every set may be different, which makes too many pairs to visit. But a distance
-        # depends only on three sizes, so it's enough to count the pairs that have each.
-        self.sets = Sets(counts)
-        self.pairs = self.sets.count_pairs(self.sets)
+        self.pool = LabelPool(counts)
+        self.shapes = self.pool.count_shapes(self.pool)  # Each pair counts as (a, b) and as (b, a).
 
     def distance(self, a, b):
         return masi_distance(len(a), len(b), len(set(a) & set(b)))
 
     def total_distance(self):
-        return total_masi_distance(self.pairs)
+        return total_masi_distance(self.shapes)
 
     def after(self, changes):
-        pairs = self.pairs.copy()
+        """Corrects the count of shapes for the pairs that change, and doesn't count the rest again.
 
-        def shift(counted, times, a_growth, b_growth, gain):
-            for (a_size, b_size, shared), count in counted.items():
-                pairs[a_size, b_size, shared] -= times * count
-                pairs[a_size + a_growth, b_size + b_growth, shared + gain] += times * count
+        A category "moves" if any replacement adds or removes it. Every label keeps all of its other
+        categories, so only the moving ones can change a pair's shape, and a batch's labels all have
+        the same ones. So they all grow by the same amount, and all of their pairs with another
+        batch gain the same number of shared categories. Either can be negative. A label that's in
+        no batch has no moving category before or after, so it neither grows nor gains.
+        """
+        shapes, batches = self.shapes.copy(), self.batches(changes)
 
-        # Start as if each batch kept its overlaps, and no other label changed. That's so for its
-        # pairs with the labels that are in no batch.
-        batches = self.batches(changes)
-        for batch in batches:
-            if batch.growth:
-                shift(batch.sets.count_pairs(self.sets), 2, batch.growth, 0, 0)
+        # A batch's pairs with the labels in no batch are what's left of its pairs with all labels,
+        # once the loop has taken out those with each batch.
+        with_rest = {batch: batch.pool.count_shapes(self.pool) for batch in batches if batch.growth}
+        for a, b, counted in changing_pairs(batches):
+            reshape(shapes, counted, a_growth=a.growth, b_growth=b.growth, gain=a.gain_with(b))
+            if a.growth:
+                with_rest[a].subtract(counted)
 
-        # Then take that back for the pairs within the batches, and shift those by what's true.
-        for a, b in combinations_with_replacement(batches, 2):
-            gain = len(a.new & b.new) - len(a.old & b.old)
-            if a.growth or b.growth or gain:
-                counted, ends = a.sets.count_pairs(b.sets), 1 if a is b else 2
-                shift(counted, -ends, a.growth, 0, 0)
-                shift(counted, -ends, 0, b.growth, 0)
-                shift(counted, ends, a.growth, b.growth, gain)
+        for batch, counted in with_rest.items():
+            reshape(shapes, counted, a_growth=batch.growth)
+            reshape(shapes, turned_round(counted), b_growth=batch.growth)
 
-        return Relabelled(self.distance, total_masi_distance(pairs), moved=changes.keys())
+        return Relabelled(self.distance, total_masi_distance(shapes), moved=changes.keys())
 
     def batches(self, changes):
         """Groups the labels that change, or have a category that moves. Small batches come first."""
@@ -150,24 +156,53 @@ class Batch:
     def __init__(self, old, new, counts):
         self.old, self.new = old, new
         self.growth = len(new) - len(old)
-        self.sets = Sets(counts)
+        self.pool = LabelPool(counts)
+
+    def gain_with(self, other):
+        """Returns how many more categories one of these labels will share with one of the other's."""
+        return len(self.new & other.new) - len(self.old & other.old)
 
 
-class Sets:
-    """Labels and their counts, laid out so that many pairs of them can be compared at once."""
+def changing_pairs(batches):
+    """Yields batches a and b whose pairs change shape, in both orders, with a count of those shapes."""
+    for a, b in combinations_with_replacement(batches, 2):
+        if a.growth or b.growth or a.gain_with(b):
+            counted = a.pool.count_shapes(b.pool)
+            yield a, b, counted
+            if a is not b:
+                yield b, a, turned_round(counted)
+
+
+def turned_round(shapes):
+    return {(b_size, a_size, shared): count for (a_size, b_size, shared), count in shapes.items()}
+
+
+def reshape(shapes, counted, *, a_growth=0, b_growth=0, gain=0):
+    """Moves the `counted` pairs, which are among `shapes`, to the shapes that they'll have."""
+    for (a_size, b_size, shared), count in counted.items():
+        shapes[a_size, b_size, shared] -= count
+        shapes[a_size + a_growth, b_size + b_growth, shared + gain] += count
+
+
+class LabelPool:
+    """Labels of any size, and how often each was given.
+
+    To pair two pools, one is laid out in `blocks` and the other in `tables`. Each layout is made
+    when it's first needed.
+    """
 
     def __init__(self, counts):
         self.counts = counts
 
-    def count_pairs(self, others):
-        """Counts the pairs of one of these and one of `others`, by their sizes and their overlap."""
-        pairs = Counter()
+    def count_shapes(self, others):
+        """Counts the pairs of one of these labels and one of `others`, by their shapes."""
+        shapes = Counter()
         for (size, count), columns in self.blocks:
-            for other_size, group in others.groups.items():
-                for shared, found in enumerate(group.count_by_overlap(columns)):
+            for other_size, table in others.tables.items():
+                for shared, found in enumerate(table.count_by_overlap(columns)):
                     if found:
-                        pairs[size, other_size, shared] += count * found
-        return pairs
+                        shapes[size, other_size, shared] += count * found
+        return shapes
 
     @cached_property
     def blocks(self):
@@ -182,30 +217,34 @@ class Sets:
         ]
 
     @cached_property
-    def groups(self):
+    def tables(self):
+        """A BitTable for each size of label."""
         by_size = defaultdict(dict)
         for label, count in self.counts.items():
             by_size[len(label)][label] = count
-        return {size: SetGroup(counts) for size, counts in by_size.items()}
+        return {size: BitTable(counts) for size, counts in by_size.items()}
 
 
-class SetGroup:
-    """Many sets, with one bit for each, so that labels can be compared with all of them at once."""
+class BitTable:
+    """Labels of one size, with a row of bits for each category, and a bit for each time one was given.
+
+    One operation on a row then compares a category with all of those labels at once.
+    """
 
     def __init__(self, counts):
-        self.size = 0
-        holders = defaultdict(int)  # For each category, the sets that have it.
+        self.width = 0
+        holders = defaultdict(int)  # Each category's row, which marks the labels that have it.
         for label, count in counts.items():
-            bits = ((1 << count) - 1) << self.size
-            self.size += count
+            bits = ((1 << count) - 1) << self.width
+            self.width += count
             for category in label:
                 holders[category] |= bits
-        nobody = bytes((self.size + 7) // 8)
+        nobody = bytes((self.width + 7) // 8)
         self.holders = defaultdict(lambda: nobody)
         self.holders.update((category, bits.to_bytes(len(nobody))) for category, bits in holders.items())
 
     def count_by_overlap(self, columns):
-        """Pairs a block's labels with the sets. Returns how many pairs share nothing, one category, and so on."""
+        """Pairs a block's labels with these. Returns how many pairs share nothing, one category, and so on."""
         at_least = []  # With one bit for each pair: those that share one category or more, two or more...
         for column in columns:
             carry = holders = int.from_bytes(b"".join(map(self.holders.__getitem__, column)))
@@ -214,13 +253,13 @@ class SetGroup:
                 carry = had & holders
             if carry:
                 at_least.append(carry)
-        totals = [self.size * len(columns[0]), *(pairs.bit_count() for pairs in at_least), 0]
+        totals = [self.width * len(columns[0]), *(pairs.bit_count() for pairs in at_least), 0]
         return [total - more for total, more in pairwise(totals)]
 
 
-def total_masi_distance(pairs):
+def total_masi_distance(shapes):
     # They count each pair from both ends, and each label with itself, at no distance.
-    return Fraction(sum(count * masi_distance(*sizes) for sizes, count in pairs.items() if count), 2)
+    return Fraction(sum(count * masi_distance(*shape) for shape, count in shapes.items() if count), 2)
 
 
 @cache
