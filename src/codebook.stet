@@ -1,5 +1,6 @@
 // The questions that analysts answer about each submission, and the categories they choose from.
 import ./alpha { Category, Measure }
+import ./quotes
 import ./sheet { Row, Sheet }
 import ./spelling
 
@@ -40,7 +41,7 @@ pub const analyst_column = "analyst"
 pub fn read(text: Str) -> List<Question> {
   // A question that was left out, or a codebook with none, would let a run pass without it.
   claim before Sheet.read(source) { source == text }
-  claim if succeeds { Sheet.refuse_hidden_rows returned _ }
+  claim if succeeds { quotes.refuse_hidden_rows returned _ }
   claim if succeeds {
     result.size > 0
       and any Sheet.read(_) returned table_read {
@@ -53,7 +54,10 @@ pub fn read(text: Str) -> List<Question> {
   name_at = book.column("question")
   kind_at = book.column("kind")
   categories_at = book.column("categories")
-  book.refuse_hidden_rows((column, value) => column == kind_at and read_kind(value) is not none)
+  quotes.refuse_hidden_rows(
+    book,
+    (column, value) => column == kind_at and read_kind(value) is not none,
+  )
   if book.rows.is_empty() { fail book.header.problem("there are no questions") }
 
   var questions = List<Question>(), keys = Set<Text>()

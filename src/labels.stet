@@ -4,6 +4,7 @@ import ./aliases { Aliases, Join, Person }
 import ./alpha { Category, Label }
 import ./codebook { Question }
 import ./numbering { Numbering }
+import ./quotes
 import ./roster { Roster }
 import ./sheet { Row, Sheet }
 import ./spelling
@@ -51,7 +52,7 @@ pub fn read(text: Str, questions: [Question], same: Aliases = Aliases([])) -> La
 
   // **No row is dropped,** or counted twice.
   claim before Sheet.read(source) { source == text }
-  claim if succeeds { Sheet.refuse_hidden_rows returned _ }
+  claim if succeeds { quotes.refuse_hidden_rows returned _ }
   claim if succeeds {
     any Sheet.read(_) returned table_read {
       result.submissions.sum(submission => submission.readings.size) == table_read.rows.size
@@ -93,7 +94,10 @@ pub fn read(text: Str, questions: [Question], same: Aliases = Aliases([])) -> La
   analyst_at = file.column(codebook.analyst_column)
   answers_at = questions.map(question => file.column(question.name))
   name_keys = Set.of(file.rows.map(row => spelling.key(row.cells[analyst_at])))
-  refuse_hidden_rows(file, analyst_at, answers_at, questions, name_keys)
+  quotes.refuse_hidden_rows(
+    file,
+    (column, value) => is_known_value(column, value, analyst_at, answers_at, questions, name_keys),
+  )
   refuse_unknown_analysts(same.joins, name_keys)
   prove every name: Text {
     if name_keys.has(spelling.key(name)) { has_analyst(file, name) }
@@ -202,18 +206,19 @@ fn second_row(first: Row, second: Row, id: Str, analyst_at: Size) -> sheet.Probl
 }
 
 // A row that's inside quotes gives itself away by a label, or by an analyst who has other rows.
-fn refuse_hidden_rows(
-  file: Sheet,
+fn is_known_value(
+  column: Size,
+  value: Str,
   analyst_at: Size,
   answers_at: [Size],
   questions: [Question],
   name_keys: Set<Text>,
-) {
-  file.refuse_hidden_rows((column, value) => if answers_at.find(column) is some(at) {
+) -> Bool {
+  if answers_at.find(column) is some(at) {
     sheet.items(value).any(name => questions[at].category(name) is not none)
   } else {
     column == analyst_at and not value.is_empty() and name_keys.has(spelling.key(value))
-  })
+  }
 }
 
 fn refuse_unknown_analysts(joins: [Join], name_keys: Set<Text>) {

@@ -1,5 +1,5 @@
 import random
-import ./sheet { Problem, Row, Sheet }
+import ./sheet { Row }
 
 // The refusal of a quoted cell that hides rows, for every test that expects one. As in its words,
 // the first column is 1.
@@ -74,6 +74,20 @@ test "a quoted cell is taken for ditto marks just when it spans lines, and has t
   } else {
     expect Sheet.read(file).rows == [Row { line: 2, cells: ["1", text.trim()] }]
   }
+}
+
+test "a lone CR is a line break for ditto marks, but not for other hidden rows" {
+  expect Sheet.read("a,b\n1,\"\r2,\"\n") fails Problem {
+    line: 2,
+    message: hidden_row_message(2, is_ditto: true),
+  }
+
+  file = "a,b\n1,\"late\r2,checked\"\n"
+  expect refuse_hidden_rows(Sheet.read(file), (_, value) => value == "2") succeeds
+  expect refuse_hidden_rows(
+    Sheet.read(file.replace("\r", "\n")),
+    (_, value) => value == "2",
+  ) fails Problem { line: 2, message: hidden_row_message(2, is_ditto: false) }
 }
 
 // Good CSV, which can end a row, or leave it unfinished.
