@@ -3,6 +3,7 @@
 import ./aliases { Aliases, Join, Person }
 import ./alpha { Category, Label }
 import ./codebook { Question }
+import ./columns { Columns }
 import ./numbering { Numbering }
 import ./quotes
 import ./roster { Roster }
@@ -35,39 +36,16 @@ pub fn read(text: Str, questions: [Question], same: Aliases = Aliases([])) -> La
     }
   }
 
-  // Nor does a second row get in under some other name.
-  claim if succeeds {
-    every Sheet.read(_) returned table_read { has_no_repeats(table_read, same) }
-  }
-
-  // **Leading zeros.** No number is written in two ways, which would split its submission.
-  claim if succeeds {
-    every Sheet.read(_) returned table_read { has_no_lost_zeros(table_read) }
-  }
-
-  // **Every row says whose it is,** and what it's about. A ditto mark or a dash doesn't.
-  claim if succeeds {
-    every Sheet.read(_) returned table_read { has_only_names(table_read) }
-  }
-
-  // **No row is dropped,** or counted twice.
+  // The whole file is read, and the submissions have just its rows, which are sound.
   claim before Sheet.read(source) { source == text }
   claim if succeeds { quotes.refuse_hidden_rows returned _ }
   claim if succeeds {
-    any Sheet.read(_) returned table_read {
-      result.submissions.sum(submission => submission.readings.size) == table_read.rows.size
-    }
-  }
-
-  // Each row is with the others of its submission, and each answer comes from its own column.
-  claim if succeeds {
-    result.submissions.all_distinct(submission => spelling.key(submission.id))
-  }
-
-  claim if succeeds {
-    any Sheet.read(_) returned table_read {
-      every row in table_read.rows {
-        any submission in result.submissions { has_row(submission, row, table_read, questions) }
+    any Sheet.read(_) returned file {
+      any Columns.find(_, _) returned columns {
+        columns.are_those_of(file, questions)
+          and are_sound(file.rows, columns, same)
+          and has_just_these_rows(result.submissions, file.rows, columns, questions)
+          and has_joined_names(file.rows, columns, same.joins)
       }
     }
   }
@@ -80,27 +58,16 @@ pub fn read(text: Str, questions: [Question], same: Aliases = Aliases([])) -> La
       }
   }
 
-  // **A slip in --same is noticed.** Each name that it gives is on some row.
-  claim if succeeds {
-    every Sheet.read(_) returned table_read {
-      every join in same.joins {
-        has_analyst(table_read, join.first) and has_analyst(table_read, join.second)
-      }
-    }
-  }
-
   file = Sheet.read(text)
-  id_at = file.column(codebook.submission_column)
-  analyst_at = file.column(codebook.analyst_column)
-  answers_at = questions.map(question => file.column(question.name))
-  name_keys = Set.of(file.rows.map(row => spelling.key(row.cells[analyst_at])))
+  columns = Columns.find(file, questions)
+  name_keys = Set.of(file.rows.map(row => spelling.key(row.cells[columns.analyst])))
   quotes.refuse_hidden_rows(
     file,
-    (column, value) => is_known_value(column, value, analyst_at, answers_at, questions, name_keys),
+    (column, value) => is_known_value(column, value, columns, questions, name_keys),
   )
   refuse_unknown_analysts(same.joins, name_keys)
   prove every name: Text {
-    if name_keys.has(spelling.key(name)) { has_analyst(file, name) }
+    if name_keys.has(spelling.key(name)) { has_analyst(file.rows, columns, name) }
   }
 
   var submissions = Map<Text, Submission>(), first_rows = Map<(Text, Person), Size>()
@@ -115,27 +82,27 @@ pub fn read(text: Str, questions: [Question], same: Aliases = Aliases([])) -> La
     }
 
     invariant file.rows[..done].all_distinct(
-      each => (key_at(each, id_at), person_at(each, analyst_at, same))
+      each => (key_at(each, columns.id), person_at(each, columns.analyst, same))
     )
     invariant every earlier in file.rows[..done] {
-      key_at(earlier, id_at) is some(id_key)
-        and person_at(earlier, analyst_at, same) is some(person)
+      key_at(earlier, columns.id) is some(id_key)
+        and person_at(earlier, columns.analyst, same) is some(person)
         and first_rows.has((id_key, person))
     }
 
     invariant every id_key, gathered in submissions { id_key == spelling.key(gathered.id) }
     invariant every earlier in file.rows[..done] {
-      id_at < earlier.cells.size
-        and submissions.get(spelling.key(earlier.cells[id_at])) is some(gathered)
-        and has_row(gathered, earlier, file, questions)
+      columns.id < earlier.cells.size
+        and submissions.get(spelling.key(earlier.cells[columns.id])) is some(gathered)
+        and has_row(gathered, earlier, columns, questions)
     }
 
     invariant every earlier in file.rows[..done] {
-      key_at(earlier, id_at) is some(id_key) and numbers.has_seen(id_key)
+      key_at(earlier, columns.id) is some(id_key) and numbers.has_seen(id_key)
     }
 
     invariant every a in file.rows[..done] {
-      every b in file.rows[..done] { not lost_zeros_between(a, b, id_at) }
+      every b in file.rows[..done] { not lost_zeros_between(a, b, columns.id) }
     }
 
     invariant every _, gathered in submissions {
@@ -143,45 +110,42 @@ pub fn read(text: Str, questions: [Question], same: Aliases = Aliases([])) -> La
     }
 
     invariant every earlier in file.rows[..done] {
-      has_name_at(earlier, id_at) and has_name_at(earlier, analyst_at)
+      has_name_at(earlier, columns.id) and has_name_at(earlier, columns.analyst)
     }
 
-    id = row.cells[id_at]
-    analyst = row.cells[analyst_at]
-    refuse_unless_name(row, id_at, codebook.submission_column)
-    refuse_unless_name(row, analyst_at, codebook.analyst_column)
+    id = row.cells[columns.id]
+    analyst = row.cells[columns.analyst]
+    refuse_unless_name(row, columns.id, codebook.submission_column)
+    refuse_unless_name(row, columns.analyst, codebook.analyst_column)
 
     // A second row would have the analyst agreeing with themselves.
     key = (spelling.key(id), same.person(analyst))
-    if first_rows.get(key) is some(first) { fail second_row(file.rows[first], row, id, analyst_at) }
+    if first_rows.get(key) is some(first) {
+      fail second_row(file.rows[first], row, id, columns.analyst)
+    }
 
     first_rows[key] = done
     numbers.add(key.0, row)
     who = analysts.enrol(analyst, key.1)
-    answers = read_answers(row, answers_at, questions)
-    prove every at, question in questions { file.column(question.name) == answers_at[at] }
-    prove has_answers(Reading { analyst, who, answers }, row, file, questions)
+    answers = read_answers(row, columns, questions)
+    prove are_answers_in(answers, row, columns, questions)
     edit submission = submissions.get_or_insert(key.0, Submission { id, readings: [] })
     spec had = submission
     submission.readings.push(Reading { analyst, who, answers })
     prove submission.readings[had.readings.size].analyst == analyst
-    prove has_row(submission, row, file, questions)
+    prove has_row(submission, row, columns, questions)
     prove every earlier in file.rows {
-      if has_row(had, earlier, file, questions) { has_row(submission, earlier, file, questions) }
+      if has_row(had, earlier, columns, questions) {
+        has_row(submission, earlier, columns, questions)
+      }
     }
   }
 
-  var ignored_columns = List<Text>()
-  for at, name in file.header.cells {
-    if at == id_at or at == analyst_at or answers_at.has(at) { continue }
-    if not name.is_empty() {
-      ignored_columns.push(name)
-    } else if file.rows.any(row => not row.cells[at].is_empty()) {
-      ignored_columns.push("column {at + 1}")
-    }
+  Labels {
+    submissions: submissions.values(),
+    analysts: analysts.names,
+    ignored_columns: columns.ignored(file),
   }
-
-  Labels { submissions: submissions.values(), analysts: analysts.names, ignored_columns }
 }
 
 fn refuse_unless_name(row: Row, column: Size, heading: Str) {
@@ -209,15 +173,14 @@ fn second_row(first: Row, second: Row, id: Str, analyst_at: Size) -> sheet.Probl
 fn is_known_value(
   column: Size,
   value: Str,
-  analyst_at: Size,
-  answers_at: [Size],
+  columns: Columns,
   questions: [Question],
   name_keys: Set<Text>,
 ) -> Bool {
-  if answers_at.find(column) is some(at) {
+  if columns.answers.find(column) is some(at) {
     sheet.items(value).any(name => questions[at].category(name) is not none)
   } else {
-    column == analyst_at and not value.is_empty() and name_keys.has(spelling.key(value))
+    column == columns.analyst and not value.is_empty() and name_keys.has(spelling.key(value))
   }
 }
 
@@ -236,22 +199,34 @@ spec fn is_listed(reading: Reading, analysts: [Text], same: Aliases) -> Bool {
   reading.who < analysts.size and same.person(analysts[reading.who]) == same.person(reading.analyst)
 }
 
-spec fn has_analyst(file: Sheet, name: Text) -> Bool {
+// **A slip in --same is noticed.** Each name that it gives is on some row.
+spec fn has_joined_names(rows: [Row], columns: Columns, joins: [Join]) -> Bool {
+  every join in joins {
+    has_analyst(rows, columns, join.first) and has_analyst(rows, columns, join.second)
+  }
+}
+
+spec fn has_analyst(rows: [Row], columns: Columns, name: Text) -> Bool {
   opaque
-  analyst_at = file.column(codebook.analyst_column) catch _ { return false }
-  any row in file.rows { key_at(row, analyst_at) == spelling.key(name) }
+  any row in rows { key_at(row, columns.analyst) == spelling.key(name) }
 }
 
-spec fn has_no_repeats(file: Sheet, same: Aliases) -> Bool {
-  id_at = file.column(codebook.submission_column) catch _ { return false }
-  analyst_at = file.column(codebook.analyst_column) catch _ { return false }
-  file.rows.all_distinct(row => (key_at(row, id_at), person_at(row, analyst_at, same)))
+spec fn are_sound(rows: [Row], columns: Columns, same: Aliases) -> Bool {
+  has_only_names(rows, columns)
+    and has_no_repeats(rows, columns, same)
+    and has_no_lost_zeros(rows, columns)
 }
 
-spec fn has_only_names(file: Sheet) -> Bool {
-  id_at = file.column(codebook.submission_column) catch _ { return false }
-  analyst_at = file.column(codebook.analyst_column) catch _ { return false }
-  every row in file.rows { has_name_at(row, id_at) and has_name_at(row, analyst_at) }
+// **Every row says whose it is,** and what it's about. A ditto mark or a dash doesn't.
+spec fn has_only_names(rows: [Row], columns: Columns) -> Bool {
+  every row in rows {
+    has_name_at(row, columns.id) and has_name_at(row, columns.analyst)
+  }
+}
+
+// **No second row** for an analyst and a submission gets in, even under some other name.
+spec fn has_no_repeats(rows: [Row], columns: Columns, same: Aliases) -> Bool {
+  rows.all_distinct(row => (key_at(row, columns.id), person_at(row, columns.analyst, same)))
 }
 
 spec fn has_name_at(row: Row, column: Size) -> Bool {
@@ -259,10 +234,10 @@ spec fn has_name_at(row: Row, column: Size) -> Bool {
   row.cells.get(column) is some(cell) and spelling.is_name(cell)
 }
 
-spec fn has_no_lost_zeros(file: Sheet) -> Bool {
-  id_at = file.column(codebook.submission_column) catch _ { return false }
-  every a in file.rows {
-    every b in file.rows { not lost_zeros_between(a, b, id_at) }
+// **Leading zeros.** No number is written in two ways, which would split its submission.
+spec fn has_no_lost_zeros(rows: [Row], columns: Columns) -> Bool {
+  every a in rows {
+    every b in rows { not lost_zeros_between(a, b, columns.id) }
   }
 }
 
@@ -280,22 +255,39 @@ spec fn person_at(row: Row, column: Size, same: Aliases) -> Person? {
   row.cells.get(column).map(cell => same.person(cell))
 }
 
-spec fn has_row(submission: Submission, row: Row, file: Sheet, questions: [Question]) -> Bool {
-  id_at = file.column(codebook.submission_column) catch _ { return false }
-  analyst_at = file.column(codebook.analyst_column) catch _ { return false }
-  row.cells.get(id_at) is some(id)
-    and spelling.key(id) == spelling.key(submission.id)
-    and any reading in submission.readings {
-      row.cells.get(analyst_at) == reading.analyst and has_answers(reading, row, file, questions)
+// **No row is dropped,** or counted twice, and each is with the others of its submission.
+spec fn has_just_these_rows(
+  submissions: [Submission],
+  rows: [Row],
+  columns: Columns,
+  questions: [Question],
+) -> Bool {
+  submissions.sum(submission => submission.readings.size) == rows.size
+    and submissions.all_distinct(submission => spelling.key(submission.id))
+    and every row in rows {
+      any submission in submissions { has_row(submission, row, columns, questions) }
     }
 }
 
-spec fn has_answers(reading: Reading, row: Row, file: Sheet, questions: [Question]) -> Bool {
+spec fn has_row(submission: Submission, row: Row, columns: Columns, questions: [Question]) -> Bool {
+  key_at(row, columns.id) == spelling.key(submission.id) and any reading in submission.readings {
+    row.cells.get(columns.analyst) == reading.analyst
+      and are_answers_in(reading.answers, row, columns, questions)
+  }
+}
+
+// Each answer comes from its own column.
+spec fn are_answers_in(
+  answers: [Label?],
+  row: Row,
+  columns: Columns,
+  questions: [Question],
+) -> Bool {
   opaque
-  reading.answers.size == questions.size and every at, question in questions {
-    file.column(question.name) returns column
+  answers.size == questions.size and every at, question in questions {
+    columns.answers.get(at) is some(column)
       and row.cells.get(column) is some(cell)
-      and is_answer_in(reading.answers[at], cell, question)
+      and is_answer_in(answers[at], cell, question)
   }
 }
 
@@ -310,15 +302,10 @@ spec fn is_answer_in(answer: Label?, cell: Text, question: Question) -> Bool {
   }
 }
 
-fn read_answers(row: Row, answers_at: [Size], questions: [Question]) -> List<Label?> {
-  claim if succeeds {
-    result.size == questions.size and every at, question in questions {
-      answers_at[at] < row.cells.size
-        and is_answer_in(result[at], row.cells[answers_at[at]], question)
-    }
-  }
+fn read_answers(row: Row, columns: Columns, questions: [Question]) -> List<Label?> {
+  claim if succeeds { are_answers_in(result, row, columns, questions) }
 
-  List.filled_by(questions.size, at => read_answer(row, answers_at[at], questions[at]))
+  List.filled_by(questions.size, at => read_answer(row, columns.answers[at], questions[at]))
 }
 
 fn read_answer(row: Row, column: Size, question: Question) -> Label? {

@@ -111,7 +111,7 @@ test "a mistake in the labels is refused, with its line" {
 }
 
 // A file's columns, and one more for notes, which can go anywhere among them.
-const columns: List<Text> = ["submission", "analyst", "support", "topics"]
+const headings: List<Text> = ["submission", "analyst", "support", "topics"]
 
 fn with_note(cells: [Text], at: Size, note: Str) -> Text {
   var all = copy cells
@@ -147,7 +147,7 @@ test "whatever quotes are typed in the notes, each line is read as a row, or the
   rows: List<TypedRow>,
 ) {
   at = each(0..=4)
-  var plain = with_note(columns, at, "notes")
+  var plain = with_note(headings, at, "notes")
   for analyst in Analyst.all {
     plain += with_note(["first", analyst.name, "no", "a"], at, "")
   }
@@ -175,7 +175,7 @@ test "a note over several lines changes nothing, unless it looks like ditto mark
 ) {
   at = each(0..=4)
   note = "\"{lines.map(line => line.text).join(each("\n", "\r\n"))}\""
-  file = with_note(columns, at, "notes")
+  file = with_note(headings, at, "notes")
     + with_note(["S1", "Ann", "yes", "a"], at, note)
     + with_note(["S1", "Bo", "no", ""], at, note)
   if lines is [:gap, .., :greeting] {
@@ -272,7 +272,7 @@ test "a hidden row with no label is refused if its analyst has another row, howe
   seed: u64,
 ) {
   (at, note) = (each(0..=4), each("", "late"))
-  file = with_note(columns, at, "notes")
+  file = with_note(headings, at, "notes")
     + with_note(["S1", "Ann Lee", "no", "a"], at, "")
     + with_note(["S2", "Bo", "", ""], at, "\"{note}")
     + with_note(["S2", disguised("_ANN_lee", seed), "", ""], at, "")
@@ -440,7 +440,7 @@ test "an id or an analyst is accepted just when it has a letter or a digit, of a
   if is_name {
     expect read_rows(rows).submissions.size == 2
   } else {
-    message = "the {columns[column]} is {spelling.trim(typed)}, which has no letter or digit"
+    message = "the {headings[column]} is {spelling.trim(typed)}, which has no letter or digit"
     expect read_rows(rows) fails Problem { line: 3, message }
   }
 }
