@@ -37,8 +37,9 @@ pub fn Analysis.new(
   top: Top,
   with_analysts: Bool,
 ) -> Analysis {
-  // **One category.** Each question has a score just when its own compared labels differ.
   claim result.threshold == threshold and result.findings.size == questions.size
+
+  // **One category.** Each question has a score just when its own compared labels differ.
   claim every at in 0..questions.size {
     (result.findings[at].score is :alpha(_))
       == scoring.has_variation(scoring.comparable(submissions, at))
@@ -131,7 +132,6 @@ fn examine(
   top: Top,
   take by_analyst: Comparison?,
 ) -> Finding {
-  claim (result.score is :alpha(_)) == scoring.has_variation(coding.units)
   claim identical(result.question, question) and result.compared == coding.units.size
   claim scoring.is_score_of(result.score, coding.measure, coding.units)
   claim has_true_merges(result.pairs, question.categories, coding.measure, coding.units)

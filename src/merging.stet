@@ -33,20 +33,19 @@ spec fn is_merged_score_by(
   kept: Category,
   dropped: Category,
 ) -> Bool {
-  relabelled = units.map(unit => unit.map(label => merged(label, kept, dropped)))
+  relabelled = with_merge(units, kept, dropped)
   if measure == :ordinal and kept != dropped + 1 and dropped != kept + 1 {
     if_merged is none
   } else {
-    if_merged is some(found) and match found {
-      :alpha(exact) => scoring.has_variation(relabelled)
-        and any Scorer.score_with(asked, changes) returned answer {
+    if_merged is some(found)
+      and found.suits(relabelled)
+      and if found is :alpha(exact) {
+        any Scorer.score_with(asked, changes) returned answer {
           identical(asked, scorer)
             and alpha.with_changes(units, changes) == relabelled
             and answer == exact
         }
-      :no_pairs => relabelled.size == 0
-      :no_variation => relabelled.size > 0 and not scoring.has_variation(relabelled)
-    }
+      }
   }
 }
 
@@ -56,30 +55,44 @@ pub fn scores(measure: Measure, units: [Unit], pairs: [(Category, Category)]) ->
   claim every at, pair in pairs { is_merged_score(result[at], measure, units, pair.0, pair.1) }
 
   if pairs.is_empty() { return [] }
-  scorer = Scorer(measure, units)
-  in_use = labels_in(units)
-  pairs.map(pair => score(scorer, measure, units, in_use, pair.0, pair.1))
+  merger = Merger { measure, units, in_use: labels_in(units), scorer: Scorer(measure, units) }
+  pairs.map(((kept, dropped)) => merger.score(kept, dropped))
 }
 
-// There can be thousands of pairs, so this goes through the labels in use and not the units.
-fn score(
-  scorer: Scorer,
-  measure: Measure,
-  units: [Unit],
-  in_use: [Label],
-  kept: Category,
-  dropped: Category,
-) -> Score? {
-  proved require are_labels_in(in_use, units)
+// What all of one question's merges share. There can be thousands of them, so each goes through
+// the labels in use, and not the units.
+type Merger { measure: Measure, units: [Unit], in_use: List<Label>, scorer: Scorer }
+  claim are_labels_in(@in_use, @units)
 
-  claim is_merged_score_by(scorer, result, measure, units, kept, dropped)
+fn Merger.score(self, kept: Category, dropped: Category) -> Score? {
+  claim is_merged_score_by(@scorer, result, @measure, @units, kept, dropped)
 
-  if not is_possible(measure, kept, dropped) { return none }
-  if units.is_empty() { return :no_pairs }
-  first = merged(units[0][0], kept, dropped)
-  if in_use.all(label => merged(label, kept, dropped) == first) { return :no_variation }
-  changes = changes_to_merge(in_use, kept, dropped)
-  :alpha(scorer.score_with(changes) else panic("labels that differ have a score"))
+  if not is_possible(@measure, kept, dropped) { return none }
+  Score.decide(
+    first: @units.first().map(unit => merged(unit[0], kept, dropped)),
+    all_equal: first => @in_use.all(label => merged(label, kept, dropped) == first),
+    ask_python: () => @scorer.score_with(@changes(kept, dropped)),
+  )
+}
+
+fn Merger.changes(self, kept: Category, dropped: Category) -> Changes {
+  claim alpha.with_changes(@units, result) == with_merge(@units, kept, dropped)
+
+  var changes = Changes()
+  for label in @in_use {
+    new = merged(label, kept, dropped)
+    if new != label { changes[label] = new }
+  }
+
+  prove every label in @in_use {
+    (changes.get(label) else label) == merged(label, kept, dropped)
+  }
+
+  changes
+}
+
+spec fn with_merge(units: [[Label]], kept: Category, dropped: Category) -> [[Label]] {
+  units.map(unit => unit.map(label => merged(label, kept, dropped)))
 }
 
 spec fn are_labels_in(in_use: [Label], units: [[Label]]) -> Bool {
@@ -98,20 +111,6 @@ fn labels_in(units: [Unit]) -> List<Label> {
   var found = Set<Label>()
   for unit in units { found.extend(unit) }
   found.keys()
-}
-
-fn changes_to_merge(in_use: [Label], kept: Category, dropped: Category) -> Changes {
-  claim every label in in_use {
-    (result.get(label) else label) == merged(label, kept, dropped)
-  }
-
-  var changes = Changes()
-  for label in in_use {
-    new = merged(label, kept, dropped)
-    if new != label { changes[label] = new }
-  }
-
-  changes
 }
 
 fn merged(label: Label, kept: Category, dropped: Category) -> Label {

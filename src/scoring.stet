@@ -117,29 +117,45 @@ pub spec fn has_variation(compared: [[Label]]) -> Bool {
   compared.any(labels => labels.any(label => label != compared[0][0]))
 }
 
-// A score is what Python answered when it was given just these labels and this measure. If it's
-// undefined, it has the right reason.
-pub spec fn is_score_of(score: Score, measure: Measure, compared: [[Label]]) -> Bool {
-  match score {
-    :alpha(exact) => has_variation(compared)
-      and any Alpha.score(used, given) returned answer {
-        used == measure and given == compared and answer == exact
-      }
+// A score is a number if two of the labels differ. If it's undefined, it has the right reason.
+pub spec fn Score.suits(self, compared: [[Label]]) -> Bool {
+  match self {
+    :alpha(_) => has_variation(compared)
     :no_pairs => compared.size == 0
     :no_variation => compared.size > 0 and not has_variation(compared)
   }
 }
 
+// That number is what Python answered when it was given just these labels and this measure.
+pub spec fn is_score_of(score: Score, measure: Measure, compared: [[Label]]) -> Bool {
+  score.suits(compared)
+    and if score is :alpha(exact) {
+      any Alpha.score(used, given) returned answer {
+        used == measure and given == compared and answer == exact
+      }
+    }
+}
+
+// Every score is made here, so this alone decides when one is undefined. `first` is the first of
+// the compared labels, if there are any, and `all_equal` says whether all of them equal a label.
+pub fn Score.decide(
+  first: Label?,
+  all_equal: fn(Label) -> Bool,
+  ask_python: fn() -> Ratio?,
+) -> Score {
+  label = first else return :no_pairs
+  if all_equal(label) { return :no_variation }
+  :alpha(ask_python() else panic("labels that differ have a score"))
+}
+
 pub fn Score.of_units(measure: Measure, compared: [Unit]) -> Score {
   claim is_score_of(result, measure, compared)
 
-  // **One category.** Whatever Python would say, there's a score just when two labels differ.
-  claim (result is :alpha(_)) == has_variation(compared)
-
-  if compared.is_empty() { return :no_pairs }
-  first = compared[0][0]
-  if compared.all(labels => labels.all(label => label == first)) { return :no_variation }
-  :alpha(Alpha.score(measure, compared) else panic("labels that differ have a score"))
+  Score.decide(
+    first: compared.first().map(labels => labels[0]),
+    all_equal: first => compared.all(labels => labels.all(label => label == first)),
+    ask_python: () => Alpha.score(measure, compared),
+  )
 }
 
 // An undefined score never passes, and any other is judged by its exact value.
