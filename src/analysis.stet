@@ -5,11 +5,9 @@ import ./codebook { Question }
 import ./discussion { Agenda }
 import ./labels { Submission }
 import ./merging
+import ./ranking { Top }
 import ./ratio { Ratio }
 import ./scoring { Score, Threshold }
-
-// How many entries a ranked list shows.
-pub type Top = Int where it >= 1, "has to be at least 1"
 
 pub data ConfusedPair {
   first: Text,
@@ -68,7 +66,12 @@ pub fn Analysis.new(
   claim every at, finding in result.findings {
     if finding.by_analyst is some(comparison) {
       with_analysts
-        and analysts.is_comparison_of(comparison, submissions, at, questions[at].kind.measure)
+        and analysts.has_true_figures_without(
+          comparison,
+          submissions,
+          at,
+          questions[at].kind.measure,
+        )
         and any Comparison.new(given, question, _, shown) returned made {
           given == submissions and question == at and shown == top and made == comparison
         }

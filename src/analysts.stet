@@ -5,6 +5,7 @@ import ./alpha { Label, Measure }
 import ./codebook { Kind }
 import ./habits { Difference, Habit }
 import ./labels { Submission }
+import ./ranking { Top }
 import ./roster { Analyst }
 import ./scoring { Score }
 
@@ -34,11 +35,9 @@ pub fn Comparison.new(
   submissions: [Submission],
   question: Size,
   kind: Kind,
-  top: Int,
+  top: Top,
 ) -> Comparison {
-  require top >= 1
-
-  claim is_comparison_of(result, submissions, question, kind.measure)
+  claim has_true_figures_without(result, submissions, question, kind.measure)
 
   claim result.standings.size == min(top, result.compared_count)
 
@@ -75,7 +74,8 @@ pub fn Comparison.new(
   }
 }
 
-pub spec fn is_comparison_of(
+// This covers just Left and Alpha without. The rest of a comparison is in Comparison.new's claims.
+pub spec fn has_true_figures_without(
   comparison: Comparison,
   submissions: [Submission],
   question: Size,

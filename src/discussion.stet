@@ -2,6 +2,7 @@
 import ./alpha { Alpha, Coding }
 import ./codebook { Question }
 import ./labels { Submission }
+import ./ranking { Top }
 import ./ratio { Ratio }
 import ./scoring
 
@@ -18,7 +19,7 @@ pub fn Agenda.new(
   questions: [Question],
   codings: [Coding],
   submissions: [Submission],
-  top: Int,
+  top: Top,
 ) -> Agenda {
   disputes = Alpha.disputes(codings)
   items = disputes.first_items(top).map(dispute => {

@@ -5,9 +5,10 @@ import cli
 import io
 import system
 import ./aliases { Aliases, Join }
-import ./analysis { Analysis, Top }
+import ./analysis { Analysis }
 import ./codebook
 import ./labels
+import ./ranking { Top }
 import ./report
 import ./scoring { Threshold }
 import ./sheet

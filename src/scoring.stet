@@ -26,9 +26,7 @@ pub fn unit(submission: Submission, question: Size) -> Unit? {
 
   claim if result is some(compared) { compared == filled_in(submission.readings, question) }
 
-  given = submission.readings.filter_map(reading => reading.answers[question])
-  if given.size < 2 { return none }
-  given
+  unit_without(submission, question, absent: none)
 }
 
 pub fn units(submissions: [Submission], question: Size) -> List<Unit> {
@@ -44,7 +42,8 @@ pub fn units_without(submissions: [Submission], question: Size, absent: Analyst)
   submissions.filter_map(submission => unit_without(submission, question, absent))
 }
 
-fn unit_without(submission: Submission, question: Size, absent: Analyst) -> Unit? {
+// A submission's unit, leaving out the absent analyst's row if there is one.
+fn unit_without(submission: Submission, question: Size, absent: Analyst?) -> Unit? {
   spec left = filled_in(submission.readings.filter(reading => reading.who != absent), question)
   claim if result is some(compared) { compared == left } else { left.size < 2 }
 
