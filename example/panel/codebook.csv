@@ -1,0 +1,2 @@
+question,kind,categories
+support,ordered,strongly oppose; oppose; neutral; support; strongly support
