@@ -5,12 +5,10 @@ disagreement within each unit, and the expected one among all labels, as if they
 """
 
 from abc import ABC, abstractmethod
-from collections import Counter, defaultdict
-from collections.abc import Callable, Collection
+from collections import Counter, defaultdict, namedtuple
 from fractions import Fraction
 from functools import cache, cached_property
 from itertools import combinations, combinations_with_replacement, pairwise
-from typing import NamedTuple
 
 from stet import Confusion, Dispute, Measure, Ratio
 
@@ -36,12 +34,15 @@ class Metric(ABC):
         """Returns the Relabelled for a dict from labels to their replacements, and changes nothing."""
 
 
-class Relabelled(NamedTuple):
-    """What a metric becomes when some labels are replaced."""
-
-    distance: Callable  # Between two different labels, as they are afterwards.
-    total_distance: int | Fraction
-    moved: Collection  # Some of the old labels. Any two others are as far apart as they were.
+# What a metric becomes when some labels are replaced.
+Relabelled = namedtuple(
+    "Relabelled",
+    [
+        "distance",  # A function of two different labels, as they are afterwards.
+        "total_distance",  # That, added up over all pairs of the labels.
+        "moved",  # Some of the old labels. Any two others are as far apart as they were.
+    ],
+)
 
 
 class Nominal(Metric):
